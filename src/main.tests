@@ -1,0 +1,80 @@
+// These tests run the real main on a simulated network and clock, so a wait takes no time and a
+// race can be repeated.
+import tasks
+import server/scenarios { checkpoint, close, send_sigterm, wait, write_bytes }
+
+fn with_server(scenario: fn()) {
+  scenarios.run(main, settings: ["--listen", "127.0.0.1:8090"], scenario)
+}
+
+// Sends text on the named connection, which stays open, and returns what arrives within a second.
+fn send(connection: Str, text: Str) -> Text {
+  write_bytes(connection, text, 1s).bytes().utf8_lossy()
+}
+
+fn receive(connection: Str) -> Text { send(connection, "") }
+
+// Each player's connection has their name.
+fn sit(name: Str, table_name: Str = "globe") -> Text { send(name, "{name}\n{table_name}\n") }
+
+test "players see who comes and goes at their own table only" with scenarios {
+  with_server(() => {
+    expect receive("Ann") == "WHO TAUGHT THE PARROT\nWhat's your name?\n"
+    expect sit("Ann").contains("Welcome, Ann! At the table: Ann.\n")
+    expect sit("Cy", "rose").contains("At the table: Cy.\n")
+    expect send("Bob", "Bob\r\nGLOBE\r\n").contains("At the table: Ann, Bob.\n")
+    expect receive("Ann") == "Bob sits down.\n"
+
+    expect write_bytes("Bob", "/quit\n", 1s).is_closed()
+    expect receive("Ann") == "Bob has left.\n"
+    expect receive("Cy") == ""
+  })
+}
+
+test "a bad name is asked for again, and a name is free once its player has gone" with scenarios {
+  with_server(() => {
+    expect send("Ann", "Ann Lee\n").contains("Please type one word")
+    _ = sit("Ann")
+    expect sit("ann").ends_with("already has that name.\nWhat's your name?\n")
+    close("Ann")
+    wait(1s)
+    expect sit("ann").contains("Welcome, ann! At the table: ann.\n")
+  })
+}
+
+test "a table seats ten" with scenarios {
+  with_server(() => {
+    for i in 0..10 { expect sit("p{i}").contains("Welcome") }
+    expect sit("late").contains("All 10 seats at that table are taken.\n")
+  })
+}
+
+test "of players who ask for one name at once, just one gets it" with scenarios {
+  with_server(() => {
+    replies = simulate(only: [], () => tasks.map_index(3, i => send("c{i}", "Ann\nglobe\n")))
+    expect replies.count(reply => reply.contains("Welcome")) == 1
+    expect replies.count(reply => reply.contains("already has that name")) == 2
+  })
+}
+
+test "a long or garbled line doesn't cost a player their seat" with scenarios {
+  with_server(() => {
+    _ = sit("Ann")
+    expect send("Ann", "{"ha ".repeat(500)}\n") == "That line is too long.\n"
+    expect send("Ann", "oops\u{1b}[D\n").starts_with("That line was garbled")
+    expect write_bytes("Ann", [0xff, '\n'], 1s).bytes().starts_with("That line was garbled")
+    expect send("Ann", "/quit\n") == "Goodbye!\n"
+  })
+}
+
+test "a shutdown tells the players, and doesn't wait for them" with scenarios {
+  with_server(() => {
+    _ = sit("Ann")
+    since = checkpoint()
+    send_sigterm()
+    expect since.exit_codes() == [0]
+    elapsed_ms = checkpoint().at - since.at
+    expect elapsed_ms < 1000
+    expect receive("Ann") == "The theater is closing. Goodbye!\n"
+  })
+}

@@ -1,0 +1,109 @@
+// Handles one connection: it seats the player, and then passes lines between them and their table.
+import net
+import shared_state
+import tasks
+import unicode
+import server/listener { Connection }
+import ./game { max_players }
+import ./names { max_name_length, parse_name }
+import ./theater { Guest, Shared }
+
+const max_line_size = 256
+
+pub const options: listener.Options = listener.Options {
+  idle_timeout: 5m,  // This only applies until the player is seated.
+  shutdown_timeout: 4s,
+  memory_per_connection: 512 << 10,  // an outbox, and a share of a table
+  limits: tasks.Limits { cpu: :per_slice(10s), memory: 16 << 20 },
+}
+
+// However the connection ends, even in a panic, this is dropped and the table hears of it.
+unique type Presence { guest: Guest } cleanup leave(guest)
+
+fn leave(guest: Guest) {
+  shared_state.change(Shared, (theater, tx) => theater.leave(edit tx, guest))
+}
+
+pub fn handle_connection(edit connection: Connection) {
+  connection.send("WHO TAUGHT THE PARROT\n")
+  presence = take_seat(edit connection)
+  guest = presence.guest
+  connection.idle_timeout = forever  // Friends can be late. TCP keepalive drops a dead connection.
+  loop {
+    outbox = shared_state.change(Shared, (theater, _) => theater.take_outbox(guest))
+    connection.send(outbox.text)
+    if outbox.is_last { return }
+
+    typed = next_line(edit connection, guest) else continue
+    if typed == "/quit" { return connection.send("Goodbye!\n") }
+  }
+}
+
+fn take_seat(edit connection: Connection) -> Presence {
+  loop {
+    name = ask_name(edit connection, "What's your name?")
+    table_name = unicode.name_key(
+      ask_name(edit connection, "Which table? Make up a word, or type the one your friends chose.")
+    )
+    guest = shared_state.change(
+      Shared,
+      (theater, tx) => theater.join(edit tx, table_name, name),
+    ) catch refusal {
+      connection.send(match refusal {
+        :name_taken => "Someone at that table already has that name.\n"
+        :table_full => "All {max_players} seats at that table are taken.\n"
+      })
+
+      continue
+    }
+
+    return Presence { guest }
+  }
+}
+
+fn ask_name(edit connection: Connection, question: Str) -> Text {
+  connection.send("{question}\n")
+  loop {
+    connection.mark_idle()
+    line = connection.read_line(max_line_size)
+    if parse_name(line.utf8_lossy()) is some(name) { return name }
+    connection.send(
+      "Please type one word of up to {max_name_length} letters and digits, starting with a letter.\n"
+    )
+  }
+}
+
+// Waits for the player's next line. It returns none if there's output to send first, or if the
+// line was unreadable.
+fn next_line(edit connection: Connection, guest: Guest) -> Text? {
+  connection.mark_idle()
+  line = connection.read_line_or(
+    max_line_size,
+    guest.doorbell(),
+    () => shared_state.read(Shared, theater => theater.has_output(guest)),
+  ) catch :too_long {
+    connection.skip_line()
+    connection.send("That line is too long.\n")
+    return none
+  }
+
+  // A plain client sends an arrow key as an escape code, whose letters would be taken for words.
+  bytes = try line
+  if bytes.utf8() is some(text) and bytes.all(byte => byte >= ' ' or byte == '\t') {
+    return unicode.trim(text)
+  }
+
+  connection.send("That line was garbled, perhaps by an arrow key. Please type it again.\n")
+  none
+}
+
+// The listener calls this whenever a connection ends, unless handle_connection returned normally.
+pub fn send_goodbye(socket: net.Conn, reason: listener.EndReason) {
+  match reason {
+    :full => _ = Net.write(socket, "The theater is full. Please try again later.\n")
+    :draining => _ = Net.write(socket, "The theater is closing. Goodbye!\n")
+    :idle => _ = Net.write(socket, "Nobody there? Goodbye!\n")
+    :too_long => _ = Net.write(socket, "That line is too long. Goodbye!\n")
+    :stopped(_) | :closed | :aborted => {}
+  }
+}
