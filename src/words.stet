@@ -1,0 +1,44 @@
+// Turns what a player typed into words. This is the only source of a Word, and the parrot and the
+// players both speak in Words, so neither can use a capital or a comma that the other can't.
+import unicode
+import ./names { is_word_character }
+
+// Lower-case letters and digits, with perhaps an apostrophe between two of them.
+pub type Word { pub readonly text: Text }
+
+pub type Line = List<Word>
+
+// Anything that can't be part of a word, such as a hyphen or an emoji, separates words.
+pub fn parse_line(typed: Str) -> Line {
+  var visible = ""
+  for c in typed.replace("’", "'").chars {
+    if not unicode.is_default_ignorable(c) { visible.push_char(c) }
+  }
+
+  plain = unicode.nfc(unicode.lower(visible))
+  var line = List<Word>()
+  for run in unicode.split_where(plain, c => c != '\'' and not is_word_character(c)) {
+    for piece in run.split_text("''") {
+      // A word can't begin with an accent, which would be drawn on the space before it.
+      (_, rest) =
+        unicode.split_prefix_where(piece, c => not unicode.is_letter(c) and not unicode.is_digit(c))
+      text = rest.trim_chars("'")
+      if text != "" { line.push(Word { text }) }
+    }
+  }
+
+  line
+}
+
+pub fn show_line(line: [Word]) -> Text { line.map(word => word.text).join(" ") }
+
+// Returns whether `part` appears in `line`, in order and unbroken.
+pub fn has_run(line: [Word], part: [Word]) -> Bool {
+  claim result == any at in 0..=line.size - part.size { line[at..at + part.size] == part }
+
+  for at in 0..line.size - part.size + 1 {
+    if line[at..at + part.size] == part { return true }
+  }
+
+  false
+}

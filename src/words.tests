@@ -1,0 +1,26 @@
+fn tidy(typed: Str) -> Text { show_line(parse_line(typed)) }
+
+expect tidy("  Stop, THIEF!!  That's   my hat... ") == "stop thief that's my hat"
+expect tidy("'Yo-ho-ho,' she didn’t say") == "yo ho ho she didn't say"
+expect tidy("it''s '''odd'''") == "it s odd"
+expect tidy("CAFE\u{301} Привет 42") == "café привет 42"
+expect tidy("pi\u{200b}rate \u{2764}\u{fe0f} \u{301}ship") == "pirate ship"
+expect parse_line(each("", " ", "?!", "' '", "\u{301}")).is_empty()
+
+test "a line is shown as single-spaced words, which can be typed back" (typed: Text) {
+  shown = tidy(typed)
+  expect tidy(shown) == shown
+  expect shown == shown.words().list().join(" ")
+  for byte in shown.bytes {
+    expect byte is 'a'..='z' | '0'..='9' | ' ' | '\'' | 0x80..=0xff
+  }
+}
+
+test "a run is made of whole, neighboring words" {
+  line = parse_line("the cat sat down")
+  expect has_run(line, parse_line(each("the cat", "sat down", "the cat sat down")))
+  expect not has_run(
+    line,
+    parse_line(each("the sat", "cat the", "he cat", "the cat sat down again")),
+  )
+}
