@@ -1,0 +1,107 @@
+// One scene's entries, the vote on them, and the points that follow.
+import random { Rng }
+import ./improvise { every_pair_was_typed, improvise }
+import ./parrot { Lesson, Objection, Parrot }
+import ./words { Line }
+
+pub const points_for_spotting = 2
+pub const points_for_fooling = 3
+
+// Each author's line. Two authors may have the same one, since refusing it would give it away.
+pub type Entries { pub readonly by_author: Map<Text, Line> = Map() }
+
+pub fn Entries.new() -> Entries { Entries {} }
+
+// A second entry replaces the author's first.
+pub fn Entries.submit(edit self, parrot: Parrot, author: Str, line: Line) fails Objection {
+  claim succeeds == (3 <= line.size <= 12 and parrot.knows_every_word(line) and parrot.is_new(line))
+  claim if succeeds { @by_author.get(author) == line } else { identical(self, old self) }
+
+  if parrot.objection(line) is some(objection) { fail objection }
+  @by_author[author] = line
+}
+
+pub type Ballot {
+  pub readonly lines: List<Line>,  // in the order that everyone sees
+  pub readonly entries: Map<Text, Line>,
+  pub readonly votes: Map<Text, Line> = Map(),
+}
+  // Nobody has voted for their own entry.
+  claim every voter, line in @votes { @entries.get(voter) != line }
+
+// Shuffles the parrot's attempts in among the entries. It returns none if the parrot is speechless.
+pub fn Ballot.draw_up(
+  parrot: Parrot,
+  prompts: [Lesson],
+  entries: Entries,
+  edit rng: Rng,
+) -> Ballot? {
+  claim if result is some(ballot) {
+    identical(ballot.entries, entries.by_author) and ballot.votes.is_empty()
+  }
+
+  claim if result is some(ballot) {
+    every _, line in entries.by_author { ballot.lines.has(line) }
+  }
+
+  claim if result is some(ballot) {
+    every line in ballot.lines {
+      if ballot.is_parrots(line) {
+        every_pair_was_typed(parrot.lessons, line) and parrot.is_new(line)
+      }
+    }
+  }
+
+  written = Set.of(entries.by_author.values()).keys()
+  attempts = improvise(parrot, prompts, written, if written.size < 6 { 2 } else { 3 }, edit rng)
+  if attempts.is_empty() { return none }
+  var lines = written + attempts
+  rng.shuffle(edit lines)
+  Ballot { lines, entries: entries.by_author }
+}
+
+pub fn Ballot.is_parrots(self, line: Line) -> Bool {
+  claim result == every _, entry in @entries { entry != line }
+
+  @entries.all((_, entry) => entry != line)
+}
+
+pub type VoteRefusal = no_such_line | own_entry
+
+// Lines are numbered from 1. A second vote replaces the voter's first.
+pub fn Ballot.vote(edit self, voter: Str, number: Int) fails VoteRefusal {
+  claim succeeds == (1 <= number <= @lines.size and @entries.get(voter) != @lines[number - 1])
+  claim if succeeds { @votes.get(voter) == @lines[number - 1] } else { identical(self, old self) }
+  claim every other: Text {
+    if other != voter { @votes.get(other) == (old @votes).get(other) }
+  }
+
+  claim @lines == old @lines and identical(@entries, old @entries)
+
+  if not (1 <= number <= @lines.size) { fail VoteRefusal.no_such_line }
+  line = @lines[number - 1]
+  if @entries.get(voter) == line { fail VoteRefusal.own_entry }
+  @votes[voter] = line
+}
+
+pub fn Ballot.points(self, player: Str) -> Int {
+  claim result
+    == 3 * @votes.count((_, line) => @entries.get(player) == line)
+      + if @votes.get(player) is some(choice) and @is_parrots(choice) { 2 } else { 0 }
+
+  // Nobody loses points, or gets any for sitting out.
+  claim result >= 0
+  claim if not @entries.has(player) and not @votes.has(player) { result == 0 }
+
+  has_spotted = @votes.get(player) is some(choice) and @is_parrots(choice)
+  fooled = @votes.count((_, line) => @entries.get(player) == line)
+  fooled * points_for_fooling + if has_spotted { points_for_spotting } else { 0 }
+}
+
+// These two are sorted by name.
+pub fn Ballot.authors(self, line: Line) -> List<Text> { names_with(@entries, line) }
+pub fn Ballot.voters(self, line: Line) -> List<Text> { names_with(@votes, line) }
+
+fn names_with(lines: Map<Text, Line>, line: Line) -> List<Text> {
+  lines.keys().filter(name => lines.get(name) == line).sorted()
+}
