@@ -1,16 +1,42 @@
 // The game at one table. It uses no ports, and what it has to say waits in `take_messages`.
+import random { Rng }
 import unicode
+import ./ballot { Entries }
+import ./commands { Command }
+import ./parrot { Parrot }
+import ./scenes { Scene }
+import ./screens { lessons_per_scene }
+import ./words { parse_line, show_line }
 
+const min_players = 2
 pub const max_players = 10
+
+pub type SceneCount = Int where 1 <= it <= 9
+pub data Settings { scene_count: SceneCount }
 
 pub data Message { to: Text, text: Text }
 pub type SeatRefusal = name_taken | table_full
 
-data Seat { name: Text }
+data Seat {
+  name: Text,
+  is_done: Bool = false,  // The phase needn't wait for this player.
+}
 
-pub type Game { seats: List<Seat> = [], messages: List<Message> = [] }
+type Phase = lobby | teaching | writing(Entries)
 
-pub fn Game.new() -> Game { Game {} }
+pub type Game {
+  settings: Settings,
+  rng: Rng,
+  seats: List<Seat> = [],
+  phase: Phase = :lobby,
+  program: List<Scene> = [],  // this game's scenes, in order
+  scene_number: Size = 0,     // counted from 1
+  first_lesson: Size = 0,     // where this scene's lessons begin among the parrot's
+  parrot: Parrot = Parrot(),
+  messages: List<Message> = [],
+}
+
+pub fn Game.new(settings: Settings, seed: i128) -> Game { Game { settings, rng: random.new(seed) } }
 
 pub fn Game.is_deserted(self) -> Bool { @seats.is_empty() }
 
@@ -23,13 +49,140 @@ pub fn Game.join(edit self, name: Str) -> Text fails SeatRefusal {
   if @seats.size >= max_players { fail SeatRefusal.table_full }
   @announce("{name} sits down.")
   @seats.push(Seat { name })
+  @tell(name, "\n{screens.help()}\n")
   @tell(name, "Welcome, {name}! At the table: {@seats.map(seat => seat.name).join(", ")}.")
+  @prompt(name)
   name
 }
 
 pub fn Game.leave(edit self, name: Str) {
   @seats.retain(seat => seat.name != name)
   @announce("{name} has left.")
+  @advance()
+}
+
+pub fn Game.act(edit self, name: Str, command: Command) {
+  match command {
+    :say(typed) => @hear(name, typed)
+    :blank => @prompt(name)
+    :start => @start(name)
+    :done => if @phase is :lobby { @prompt(name) } else { @finish(name) }
+    :words => @show_words(name)
+    :help => @tell(name, screens.help())
+    :unknown => @tell(name, "There's no such command. /help lists them.")
+  }
+
+  @advance()
+}
+
+fn Game.start(edit self, name: Str) {
+  if @phase is not :lobby { return @tell(name, "A game is already under way.") }
+  if @seats.size < min_players {
+    return @tell(name, "A game needs at least {min_players} players.")
+  }
+
+  @parrot = Parrot()
+  @program = @rng.sample(scenes.all, @settings.scene_count)
+  @scene_number = 0
+  @announce("{name} raises the curtain!")
+  @open_scene()
+}
+
+// Watching the list grow would show what the others are typing.
+fn Game.show_words(edit self, name: Str) {
+  if @phase is :teaching {
+    return @tell(name, "The parrot keeps its words to itself until teaching ends.")
+  }
+
+  @tell(name, screens.vocabulary(@parrot))
+}
+
+fn Game.hear(edit self, name: Str, typed: Str) {
+  match @phase {
+    :lobby => @prompt(name)
+    :teaching => @teach(name, typed)
+    :writing(_) => @write(name, typed)
+  }
+}
+
+fn Game.teach(edit self, name: Str, typed: Str) {
+  if @lessons_left(name) == 0 {
+    return @tell(name, "The parrot has had enough from you for this scene.")
+  }
+
+  line = parse_line(typed)
+  @parrot.learn(name, line) catch reason { return @tell(name, screens.objection(reason)) }
+  left = @lessons_left(name)
+  @tell(name, "Squawk! \"{show_line(line)}\" ({lessons_per_scene - left} of {lessons_per_scene})")
+  if left == 0 { @finish(name) }
+}
+
+fn Game.lessons_left(self, name: Str) -> Int {
+  lessons_per_scene - @parrot.lessons[@first_lesson..].count(lesson => lesson.teacher == name)
+}
+
+fn Game.write(edit self, name: Str, typed: Str) {
+  :writing(entries) = edit @phase else panic("entries are only taken while writing")
+  line = parse_line(typed)
+  entries.submit(@parrot, name, line) catch reason { return @tell(name, screens.objection(reason)) }
+  @tell(name, "Your entry is \"{show_line(line)}\". Type another to change it.")
+  @finish(name)
+}
+
+fn Game.finish(edit self, name: Str) {
+  if @seat(name).is_done { return }
+  @seat(name).is_done = true
+  waiting = @awaited()
+  if not waiting.is_empty() {
+    @announce("{name} is done. Waiting for {waiting.join(", ")}.")
+  }
+}
+
+fn Game.awaited(self) -> List<Text> {
+  @seats.filter(seat => not seat.is_done).map(seat => seat.name)
+}
+
+// Ends each phase that has nobody left to wait for.
+fn Game.advance(edit self) {
+  while @phase is not :lobby and @awaited().is_empty() { @end_phase() }
+}
+
+fn Game.end_phase(edit self) {
+  match @phase {
+    :lobby => {}
+    :teaching => @begin(:writing(Entries()))
+    :writing(_) => @open_scene()
+  }
+}
+
+fn Game.open_scene(edit self) {
+  if @scene_number == @program.size or @seats.size < min_players { return @begin(:lobby) }
+  @scene_number += 1
+  @first_lesson = @parrot.lessons.size
+  @announce(screens.scene_heading(@scene(), @scene_number, @program.size))
+  @begin(:teaching)
+}
+
+fn Game.begin(edit self, take phase: Phase) {
+  @phase = phase
+  for edit seat in @seats { seat.is_done = false }
+  for name in @seats.map(seat => seat.name) { @prompt(name) }
+}
+
+// Tells a player what the table expects of them.
+fn Game.prompt(edit self, name: Str) {
+  if @seat(name).is_done { return @tell(name, "Waiting for {@awaited().join(", ")}.") }
+  @tell(name, match @phase {
+    :lobby => "When everyone is here, type /start."
+    :teaching => screens.teaching_prompt(@scene(), @lessons_left(name))
+    :writing(_) => screens.writing_prompt(@parrot)
+  })
+}
+
+fn Game.scene(self) -> read Scene { @program[@scene_number - 1] }
+
+fn Game.seat(self, name: Str) -> edit Seat {
+  @seats.first_where(seat => seat.name == name) else panic("only a seated player can act")
 }
 
 fn Game.tell(edit self, name: Str, text: Str) { @messages.push(Message { to: name, text }) }

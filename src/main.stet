@@ -1,4 +1,4 @@
-// parrot --listen HOST:PORT
+// parrot --listen HOST:PORT [--scenes 3]
 //
 // Hosts Who Taught the Parrot, a party game that's played with any line-by-line TCP client.
 
@@ -6,17 +6,19 @@ import cli
 import net
 import tasks
 import server/listener
+import ./game { SceneCount, Settings }
 import ./talk
 import ./theater { Shared }
 
 data Options is cli.Cli {
-  listen: net.Address,  // where players connect
+  listen: net.Address,     // where players connect
+  scenes: SceneCount = 3,  // how many scenes a game has, from 1 to 9
 }
 
 // The exit code is 2 for a bad option, and 1 for any other failure.
 fn main() {
-  Options { listen: address } = cli.read<Options>("parrot")
-  with Shared = theater.new() {
+  Options { listen: address, scenes } = cli.read<Options>("parrot")
+  with Shared = theater.new(Settings { scene_count: scenes }) {
     has_listened = listener.serve(
       address.host,
       address.port,

@@ -4,6 +4,7 @@ import shared_state
 import tasks
 import unicode
 import server/listener { Connection }
+import ./commands { parse_command }
 import ./game { max_players }
 import ./names { max_name_length, parse_name }
 import ./theater { Guest, Shared }
@@ -35,7 +36,8 @@ pub fn handle_connection(edit connection: Connection) {
     if outbox.is_last { return }
 
     typed = next_line(edit connection, guest) else continue
-    if typed == "/quit" { return connection.send("Goodbye!\n") }
+    if typed.lower_ascii() == "/quit" { return connection.send("Goodbye!\n") }
+    shared_state.change(Shared, (theater, tx) => theater.act(edit tx, guest, parse_command(typed)))
   }
 }
 

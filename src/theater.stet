@@ -2,7 +2,8 @@
 // A change runs on a draft, so if it fails or panics, the other tables carry on.
 import shared_state { SharedState, Table, Tx, Visitor }
 import tasks
-import ./game { Game, SeatRefusal }
+import ./commands { Command }
+import ./game { Game, SeatRefusal, Settings }
 
 const max_outbox_size = 256 << 10  // A player who falls further behind than this is disconnected.
 const output_added = tasks.Notify.new()
@@ -14,14 +15,20 @@ pub data Guest { table_name: Text, name: Text }
 // If `is_last` is set, the connection ends after this text.
 pub data Outbox { text: Text = "", is_last: Bool = false }
 
-pub type Theater { games: Table<Text, Game> = Table(), outboxes: Table<Guest, Outbox> = Table() }
+pub type Theater {
+  settings: Settings,
+  games: Table<Text, Game> = Table(),
+  outboxes: Table<Guest, Outbox> = Table(),
+}
 
 fn Theater.visit_tables(edit self, edit visitor: Visitor) {
   @games.visit(edit visitor)
   @outboxes.visit(edit visitor)
 }
 
-pub fn new() -> SharedState<Theater> { shared_state.new(Theater {}, Theater.visit_tables) }
+pub fn new(settings: Settings) -> SharedState<Theater> {
+  shared_state.new(Theater { settings }, Theater.visit_tables)
+}
 
 // This is woken whenever the guest's outbox grows.
 pub fn Guest.doorbell(self) -> tasks.Notify {
@@ -30,10 +37,16 @@ pub fn Guest.doorbell(self) -> tasks.Notify {
 
 // The first player to name a table opens it.
 pub fn Theater.join(edit self, edit tx: Tx, table_name: Str, name: Str) -> Guest fails SeatRefusal {
-  guest = Guest { table_name, name: @games.get_or_insert(table_name, Game()).join(name) }
+  edit game = @games.get_or_insert(table_name, Game(@settings, Random.bytes(8).load_le64(0)))
+  guest = Guest { table_name, name: game.join(name) }
   @outboxes.put(guest, Outbox {})
   @deliver(edit tx, table_name)
   guest
+}
+
+pub fn Theater.act(edit self, edit tx: Tx, guest: Guest, command: Command) {
+  @games.at_to_edit(guest.table_name).act(guest.name, command)
+  @deliver(edit tx, guest.table_name)
 }
 
 // The last player to leave a table closes it.
