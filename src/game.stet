@@ -1,11 +1,11 @@
 // The game at one table. It uses no ports, and what it has to say waits in `take_messages`.
 import random { Rng }
 import unicode
-import ./ballot { Entries }
+import ./ballot { Ballot, Entries }
 import ./commands { Command }
 import ./parrot { Parrot }
 import ./scenes { Scene }
-import ./screens { lessons_per_scene }
+import ./screens { Standing, lessons_per_scene }
 import ./words { parse_line, show_line }
 
 const min_players = 2
@@ -19,10 +19,11 @@ pub type SeatRefusal = name_taken | table_full
 
 data Seat {
   name: Text,
+  score: Int = 0,
   is_done: Bool = false,  // The phase needn't wait for this player.
 }
 
-type Phase = lobby | teaching | writing(Entries)
+type Phase = lobby | teaching | writing(Entries) | voting(Ballot) | between_scenes
 
 pub type Game {
   settings: Settings,
@@ -64,7 +65,7 @@ pub fn Game.leave(edit self, name: Str) {
 pub fn Game.act(edit self, name: Str, command: Command) {
   match command {
     :say(typed) => @hear(name, typed)
-    :blank => @prompt(name)
+    :blank => if @phase is :between_scenes { @finish(name) } else { @prompt(name) }
     :start => @start(name)
     :done => if @phase is :lobby { @prompt(name) } else { @finish(name) }
     :words => @show_words(name)
@@ -84,6 +85,7 @@ fn Game.start(edit self, name: Str) {
   @parrot = Parrot()
   @program = @rng.sample(scenes.all, @settings.scene_count)
   @scene_number = 0
+  for edit seat in @seats { seat.score = 0 }
   @announce("{name} raises the curtain!")
   @open_scene()
 }
@@ -99,9 +101,10 @@ fn Game.show_words(edit self, name: Str) {
 
 fn Game.hear(edit self, name: Str, typed: Str) {
   match @phase {
-    :lobby => @prompt(name)
+    :lobby | :between_scenes => @prompt(name)
     :teaching => @teach(name, typed)
     :writing(_) => @write(name, typed)
+    :voting(_) => @vote(name, typed)
   }
 }
 
@@ -129,6 +132,21 @@ fn Game.write(edit self, name: Str, typed: Str) {
   @finish(name)
 }
 
+fn Game.vote(edit self, name: Str, typed: Str) {
+  :voting(ballot) = edit @phase else panic("votes are only taken while voting")
+  how = "Type the number of a line, from 1 to {ballot.lines.size}."
+  number = typed.to_int() else return @tell(name, how)
+  ballot.vote(name, number) catch refusal {
+    return @tell(name, match refusal {
+      :no_such_line => how
+      :own_entry => "Nice try, but you can't vote for your own entry."
+    })
+  }
+
+  @tell(name, "You voted for {number}. Type another number to change it.")
+  @finish(name)
+}
+
 fn Game.finish(edit self, name: Str) {
   if @seat(name).is_done { return }
   @seat(name).is_done = true
@@ -150,17 +168,64 @@ fn Game.advance(edit self) {
 fn Game.end_phase(edit self) {
   match @phase {
     :lobby => {}
-    :teaching => @begin(:writing(Entries()))
-    :writing(_) => @open_scene()
+    :teaching => @open_writing()
+    :writing(entries) => @open_vote(entries)
+    :voting(ballot) => @reveal_ballot(ballot)
+    :between_scenes => @open_scene()
   }
 }
 
 fn Game.open_scene(edit self) {
-  if @scene_number == @program.size or @seats.size < min_players { return @begin(:lobby) }
+  if @seats.size < min_players {
+    @announce("There are too few players to go on.")
+    return @end_game()
+  }
+
   @scene_number += 1
   @first_lesson = @parrot.lessons.size
   @announce(screens.scene_heading(@scene(), @scene_number, @program.size))
   @begin(:teaching)
+}
+
+fn Game.open_writing(edit self) {
+  if @parrot.lessons.size == @first_lesson {
+    return @close_scene("Nobody fed the parrot, so it sulks.")
+  }
+
+  @begin(:writing(Entries()))
+}
+
+fn Game.open_vote(edit self, entries: Entries) {
+  if entries.by_author.is_empty() {
+    return @close_scene("Nobody wrote a line, so there's no vote.")
+  }
+
+  ballot = Ballot.draw_up(@parrot, @parrot.lessons[@first_lesson..], entries, edit @rng)
+    else return @close_scene("The parrot can think of nothing new to say, so there's no vote.")
+  @begin(:voting(ballot))
+}
+
+fn Game.reveal_ballot(edit self, ballot: Ballot) {
+  for edit seat in @seats { seat.score += ballot.points(seat.name) }
+  @parrot.retire(ballot.lines)
+  @close_scene(screens.the_reveal(ballot, @parrot))
+}
+
+fn Game.close_scene(edit self, outcome: Str) {
+  @announce("\n{outcome}")
+  if @scene_number == @program.size { return @end_game() }
+  @announce(screens.scores(@standings()))
+  @begin(:between_scenes)
+}
+
+fn Game.end_game(edit self) {
+  @announce(screens.curtain_call(@standings()))
+  @begin(:lobby)
+}
+
+// The leader comes first.
+fn Game.standings(self) -> List<Standing> {
+  @seats.map(seat => Standing { name: seat.name, score: seat.score }).sorted_by(each => -each.score)
 }
 
 fn Game.begin(edit self, take phase: Phase) {
@@ -176,6 +241,8 @@ fn Game.prompt(edit self, name: Str) {
     :lobby => "When everyone is here, type /start."
     :teaching => screens.teaching_prompt(@scene(), @lessons_left(name))
     :writing(_) => screens.writing_prompt(@parrot)
+    :voting(ballot) => screens.voting_prompt(ballot.lines, ballot.entries.get(name))
+    :between_scenes => "Press Enter when you're ready for the next scene."
   })
 }
 

@@ -59,3 +59,84 @@ test "an entry is held to the parrot's words and punctuation, and the others don
   expect seen_by("Bob", messages) == "Ann is done. Waiting for Bob, Cy."
   expect seen_by("Bob", game.type_in("Ann", "my horse is soup")) == ""
 }
+
+fn ready_to_vote(scene_count: SceneCount = 2) -> Game {
+  var game = ready_to_write(scene_count)
+  _ = game.type_in("Ann", "my soup is cold")
+  _ = game.type_in("Bob", "the horse is getting soup")
+  _ = game.type_in("Cy", "/done")
+  game
+}
+
+// Votes for a line by its words, and returns what the voter sees.
+fn Game.vote_for(edit self, name: Str, line: Str) -> Text {
+  :voting(ballot) = @phase else panic("there's no vote")
+  number = 1 + (ballot.lines.find(parse_line(line)) else panic("it isn't on the ballot"))
+  @reply_to(name, "{number}")
+}
+
+test "everyone sees the same ballot, with only their own entry marked" {
+  var game = ready_to_vote()
+  bobs = game.reply_to("Bob", "")
+  expect bobs.contains("the horse is getting soup   (yours)")
+  expect bobs.replace("   (yours)", "") == game.reply_to("Cy", "")
+  expect game.vote_for("Bob", "the horse is getting soup").contains("can't vote for your own")
+  expect game.reply_to("Bob", each("0", "5", "two", "9".repeat(30)))
+    == "Type the number of a line, from 1 to 4."
+}
+
+test "the reveal names the impostors and the teachers, and gives out the points" {
+  var game = ready_to_vote()
+  _ = game.vote_for("Ann", "the soup is on fire")
+  _ = game.vote_for("Bob", "my soup is cold")
+  screen = game.vote_for("Cy", "my soup is cold")
+  expect screen.contains("my soup is cold\n     That was Ann, who fooled Bob and Cy (+6).")
+  expect screen.contains("getting soup\n     That was Bob, who fooled nobody.")
+  expect screen.contains("""
+    the soup is on fire
+         That was THE PARROT, spotted by Ann (+2).
+           "the soup is" <- Bob: the soup is getting cold
+           "is on fire" <- Ann: my horse is on fire
+    """)
+  expect screen.contains("SCORES: Ann 8, Bob 0, Cy 0")
+}
+
+// Has everyone pass, and returns what Ann sees at the end.
+fn Game.all_pass(edit self) -> Text {
+  for name in ["Bob", "Cy"] { _ = @type_in(name, "/done") }
+  @reply_to("Ann", "/done")
+}
+
+test "the parrot remembers earlier scenes, and the next game starts afresh" {
+  var game = ready_to_vote()
+  _ = game.vote_for("Ann", "the soup is on fire")
+  _ = game.all_pass()
+  expect game.phase is :between_scenes
+  for name in ["Ann", "Bob", "Cy"] { _ = game.type_in(name, "") }
+  _ = game.type_in("Cy", "this cake is a lie")
+  expect game.all_pass().contains("cake  cold  fire")
+  expect game.reply_to("Ann", each("my soup is cold", "the soup is on fire"))
+    .contains("earlier scene")
+
+  ending = game.all_pass()
+  expect ending.contains("Nobody wrote a line") and ending.contains("CURTAIN: Ann wins")
+  _ = game.type_in("Ann", "/start")
+  expect game.parrot.lessons.is_empty() and game.parrot.performed.is_empty()
+  ending_again = game.all_pass()
+  expect ending_again.contains("Nobody fed the parrot") and ending_again.contains("Ann 0, Bob 0")
+}
+
+test "leaders who tie share the win, and nobody wins with no points" {
+  var tied = ready_to_vote(1), scoreless = ready_to_vote(1)
+  for name in ["Bob", "Cy"] { _ = tied.vote_for(name, "the soup is on fire") }
+  expect tied.all_pass().contains("Bob 2, Cy 2, Ann 0\n=== CURTAIN: Bob and Cy tie")
+  expect scoreless.all_pass().contains("the parrot takes the bow")
+}
+
+test "a scene has no vote if the parrot is speechless" {
+  var game = table_of(["Ann", "Bob", "Cy"])
+  _ = game.type_in("Ann", "/start\nha ha ha ha")
+  _ = game.all_pass()
+  _ = game.type_in("Bob", "ha ha ha")
+  expect game.all_pass().contains("can think of nothing new")
+}

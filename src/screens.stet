@@ -1,9 +1,9 @@
 // The game's longer messages.
 import unicode
-import ./ballot { points_for_fooling, points_for_spotting }
+import ./ballot { Ballot, points_for_fooling, points_for_spotting }
 import ./parrot { Objection, Parrot, max_line_words, min_lesson_words, min_line_words }
 import ./scenes { Scene }
-import ./words { show_line }
+import ./words { Line, show_line }
 
 pub const lessons_per_scene = 3
 const screen_width = 78
@@ -66,4 +66,79 @@ pub fn objection(reason: Objection) -> Text {
       "That has a whole taught line in it, which the parrot never does. Try again."
     :already_performed => "That line was in an earlier scene's vote. Try a new one."
   }
+}
+
+// This isn't given the ballot, so it can't show who wrote what, apart from the voter's own entry.
+pub fn voting_prompt(lines: [Line], own_entry: Line?) -> Text {
+  var screen = "\nVOTE: Some of these really are the parrot's. Type the number of one.\n"
+  for at, line in lines {
+    screen.add(numbered(at, line))
+    if own_entry == line { screen.add("   (yours)") }
+    if at < lines.size - 1 { screen.push('\n') }
+  }
+
+  screen
+}
+
+fn numbered(at: Int, line: Line) -> Text { "{"{at + 1}".pad_start(3)}. {show_line(line)}" }
+
+// The impostors are unmasked first, and the parrot's lines are saved for last.
+pub fn the_reveal(ballot: Ballot, parrot: Parrot) -> Text {
+  var impostors = List<Text>(), genuine = List<Text>()
+  for at, line in ballot.lines {
+    if ballot.is_parrots(line) {
+      genuine.push("{numbered(at, line)}\n{credit_teachers(ballot, parrot, line)}")
+    } else {
+      impostors.push("{numbered(at, line)}\n{credit_authors(ballot, line)}")
+    }
+  }
+
+  "THE REVEAL\n{(impostors + genuine).join("\n")}"
+}
+
+fn credit_authors(ballot: Ballot, line: Line) -> Text {
+  voters = ballot.voters(line)
+  outcome = if voters.is_empty() {
+    "nobody"
+  } else {
+    "{listed(voters)} (+{voters.size * points_for_fooling})"
+  }
+
+  "     That was {listed(ballot.authors(line))}, who fooled {outcome}."
+}
+
+fn credit_teachers(ballot: Ballot, parrot: Parrot, line: Line) -> Text {
+  voters = ballot.voters(line)
+  spotters = if voters.is_empty() { "nobody" } else { "{listed(voters)} (+{points_for_spotting})" }
+  var text = "     That was THE PARROT, spotted by {spotters}."
+  for phrase in parrot.trace(line) else panic("the parrot only says pairs that it was taught") {
+    lesson = phrase.lesson
+    text.add("\n       \"{show_line(phrase.words)}\" <- {lesson.teacher}: {show_line(lesson.line)}")
+  }
+
+  text
+}
+
+pub data Standing { name: Text, score: Int }
+
+pub fn scores(standings: [Standing]) -> Text {
+  "\nSCORES: {standings.map(each => "{each.name} {each.score}").join(", ")}"
+}
+
+pub fn curtain_call(standings: [Standing]) -> Text {
+  winners = standings
+    .filter(each => each.score > 0 and standings.all(other => other.score <= each.score))
+    .map(each => each.name)
+  verdict = match winners {
+    [] => "Nobody scored, so the parrot takes the bow."
+    [winner] => "{winner} wins, and takes a bow!"
+    else => "{listed(winners)} tie, and share the bow!"
+  }
+
+  "{scores(standings)}\n=== CURTAIN: {verdict} ===\n"
+}
+
+fn listed(names: [Text]) -> Text {
+  if names.size < 2 { return names.join("") }
+  "{names[..names.size - 1].join(", ")} and {names[names.size - 1]}"
 }
