@@ -10,9 +10,10 @@ import ./words { parse_line, show_line }
 
 const min_players = 2
 pub const max_players = 10
+const warning_time = 20s
 
 pub type SceneCount = Int where 1 <= it <= 9
-pub data Settings { scene_count: SceneCount }
+pub data Settings { scene_count: SceneCount, phase_time: Duration }
 
 pub data Message { to: Text, text: Text }
 pub type SeatRefusal = name_taken | table_full
@@ -25,11 +26,14 @@ data Seat {
 
 type Phase = lobby | teaching | writing(Entries) | voting(Ballot) | between_scenes
 
+data Timer { deadline: MonotonicTime, needs_warning: Bool }
+
 pub type Game {
   settings: Settings,
   rng: Rng,
   seats: List<Seat> = [],
   phase: Phase = :lobby,
+  timer: Timer? = none,       // The lobby has none.
   program: List<Scene> = [],  // this game's scenes, in order
   scene_number: Size = 0,     // counted from 1
   first_lesson: Size = 0,     // where this scene's lessons begin among the parrot's
@@ -56,13 +60,13 @@ pub fn Game.join(edit self, name: Str) -> Text fails SeatRefusal {
   name
 }
 
-pub fn Game.leave(edit self, name: Str) {
+pub fn Game.leave(edit self, name: Str, now: MonotonicTime) {
   @seats.retain(seat => seat.name != name)
   @announce("{name} has left.")
-  @advance()
+  @advance(now)
 }
 
-pub fn Game.act(edit self, name: Str, command: Command) {
+pub fn Game.act(edit self, name: Str, command: Command, now: MonotonicTime) {
   match command {
     :say(typed) => @hear(name, typed)
     :blank => if @phase is :between_scenes { @finish(name) } else { @prompt(name) }
@@ -73,7 +77,27 @@ pub fn Game.act(edit self, name: Str, command: Command) {
     :unknown => @tell(name, "There's no such command. /help lists them.")
   }
 
-  @advance()
+  @advance(now)
+}
+
+// Returns whether `tick` has anything to do.
+pub fn Game.is_due(self, now: MonotonicTime) -> Bool {
+  timer = @timer else return false
+  now >= if timer.needs_warning { timer.deadline - warning_time } else { timer.deadline }
+}
+
+// Hurries the players who are still thinking, or goes on without them.
+pub fn Game.tick(edit self, now: MonotonicTime) {
+  if not @is_due(now) { return }
+  edit timer = @timer else panic("only a timer can be due")
+  if now < timer.deadline {
+    timer.needs_warning = false
+    for name in @awaited() { @tell(name, "Hurry! {warning_time.seconds()} seconds left.") }
+  } else {
+    @announce("Time's up!")
+    @end_phase()
+    @advance(now)
+  }
 }
 
 fn Game.start(edit self, name: Str) {
@@ -86,7 +110,7 @@ fn Game.start(edit self, name: Str) {
   @program = @rng.sample(scenes.all, @settings.scene_count)
   @scene_number = 0
   for edit seat in @seats { seat.score = 0 }
-  @announce("{name} raises the curtain!")
+  @announce("{name} raises the curtain! Each step has a limit of {@settings.phase_time}.")
   @open_scene()
 }
 
@@ -160,9 +184,13 @@ fn Game.awaited(self) -> List<Text> {
   @seats.filter(seat => not seat.is_done).map(seat => seat.name)
 }
 
-// Ends each phase that has nobody left to wait for.
-fn Game.advance(edit self) {
+// Ends each phase that has nobody left to wait for, and starts the clock on a new one.
+fn Game.advance(edit self, now: MonotonicTime) {
   while @phase is not :lobby and @awaited().is_empty() { @end_phase() }
+  if @phase is not :lobby and @timer is none {
+    time = @settings.phase_time
+    @timer = Timer { deadline: now + time, needs_warning: time > warning_time }
+  }
 }
 
 fn Game.end_phase(edit self) {
@@ -230,6 +258,7 @@ fn Game.standings(self) -> List<Standing> {
 
 fn Game.begin(edit self, take phase: Phase) {
   @phase = phase
+  @timer = none
   for edit seat in @seats { seat.is_done = false }
   for name in @seats.map(seat => seat.name) { @prompt(name) }
 }

@@ -1,7 +1,7 @@
 import ./commands { parse_command }
 
 fn table_of(names: [Str], scene_count: SceneCount = 2) -> Game {
-  var game = Game(Settings { scene_count }, 1)
+  var game = Game(Settings { scene_count, phase_time: 60s }, 1)
   for name in names {
     _ = game.join(name) catch _ { panic("a seat was refused") }
   }
@@ -12,7 +12,7 @@ fn table_of(names: [Str], scene_count: SceneCount = 2) -> Game {
 
 // Has a player type some lines, and returns what everyone is told in response.
 fn Game.type_in(edit self, name: Str, typed: Str) -> List<Message> {
-  for line in typed.split('\n') { @act(name, parse_command(line)) }
+  for line in typed.split('\n') { @act(name, parse_command(line), Clock.monotonic()) }
   @take_messages()
 }
 
@@ -139,4 +139,27 @@ test "a scene has no vote if the parrot is speechless" {
   _ = game.all_pass()
   _ = game.type_in("Bob", "ha ha ha")
   expect game.all_pass().contains("can think of nothing new")
+}
+
+fn Game.tick_at(edit self, now: MonotonicTime) -> List<Message> {
+  @tick(now)
+  @take_messages()
+}
+
+test "slow players get one warning, and then the scene goes on with what it has" {
+  start = Clock.monotonic()
+  var game = ready_to_write()
+  _ = game.type_in("Ann", "my soup is cold")
+  expect game.tick_at(start + 39s).is_empty()
+  expect game.tick_at(start + 40s).map(message => message.to) == ["Bob", "Cy"]
+  expect game.tick_at(start + 59s).is_empty()
+  expect seen_by("Bob", game.tick_at(start + 60s)).starts_with("Time's up!\n\nVOTE")
+
+  // The vote has its own full minute.
+  expect game.tick_at(start + 99s).is_empty()
+  expect seen_by("Bob", game.tick_at(start + 120s)).contains("THE REVEAL")
+}
+
+test "the lobby has no clock" {
+  expect not table_of(["Ann", "Bob"]).is_due(MonotonicTime.distant_future())
 }

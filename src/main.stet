@@ -1,4 +1,4 @@
-// parrot --listen HOST:PORT [--scenes 3]
+// parrot --listen HOST:PORT [--scenes 3] [--time 3m]
 //
 // Hosts Who Taught the Parrot, a party game that's played with any line-by-line TCP client.
 
@@ -13,12 +13,14 @@ import ./theater { Shared }
 data Options is cli.Cli {
   listen: net.Address,     // where players connect
   scenes: SceneCount = 3,  // how many scenes a game has, from 1 to 9
+  time: Duration = 3m,     // how long players have for each step of a scene
 }
 
 // The exit code is 2 for a bad option, and 1 for any other failure.
 fn main() {
-  Options { listen: address, scenes } = cli.read<Options>("parrot")
-  with Shared = theater.new(Settings { scene_count: scenes }) {
+  Options { listen: address, scenes, time } = cli.read<Options>("parrot")
+  if time < 1s { fail cli.invalid("parrot", "--time has to be at least 1s") }
+  with Shared = theater.new(Settings { scene_count: scenes, phase_time: time }) {
     has_listened = listener.serve(
       address.host,
       address.port,
@@ -26,6 +28,7 @@ fn main() {
       port => Console.line("listening on {address.line_with_port(port)}"),
       connection => talk.handle_connection(edit connection),
       talk.send_goodbye,
+      background: theater.keep_time,
     )
     if not has_listened { tasks.quit(1) }
   }

@@ -78,3 +78,15 @@ test "a shutdown tells the players, and doesn't wait for them" with scenarios {
     expect receive("Ann") == "The theater is closing. Goodbye!\n"
   })
 }
+
+test "a game that everyone ignores runs out by itself, and can be started again" with scenarios {
+  with_server(() => {
+    for name in ["Ann", "Bob"] { _ = sit(name) }
+    expect send("Ann", "/start\n").contains("Each step has a limit of 180s.")
+    wait(165s)
+    expect receive("Ann") == "Hurry! 20 seconds left.\n"
+    wait(13m)
+    expect receive("Ann").contains("=== CURTAIN")
+    expect send("Ann", "/start\n").contains("SCENE 1 OF 3")
+  })
+}

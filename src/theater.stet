@@ -45,16 +45,40 @@ pub fn Theater.join(edit self, edit tx: Tx, table_name: Str, name: Str) -> Guest
 }
 
 pub fn Theater.act(edit self, edit tx: Tx, guest: Guest, command: Command) {
-  @games.at_to_edit(guest.table_name).act(guest.name, command)
+  @games.at_to_edit(guest.table_name).act(guest.name, command, Clock.monotonic())
   @deliver(edit tx, guest.table_name)
 }
 
 // The last player to leave a table closes it.
 pub fn Theater.leave(edit self, edit tx: Tx, guest: Guest) {
-  @games.at_to_edit(guest.table_name).leave(guest.name)
+  @games.at_to_edit(guest.table_name).leave(guest.name, Clock.monotonic())
   @outboxes.remove(guest)
   @deliver(edit tx, guest.table_name)
   if @games.at(guest.table_name).is_deserted() { @games.remove(guest.table_name) }
+}
+
+// Runs every table's clock, until the server stops.
+pub fn keep_time() {
+  while tasks.sleep(500ms) is :woke {
+    now = Clock.monotonic()
+    due = shared_state.read(
+      Shared,
+      theater => theater.games.keys_where((_, game) => game.is_due(now)),
+    )
+    for table_name in due {
+      tasks.isolated(
+        () => shared_state.change(Shared, (theater, tx) => theater.tick(edit tx, table_name))
+      ) catch why {
+        Log.line("a table's clock failed: {why}")
+      }
+    }
+  }
+}
+
+fn Theater.tick(edit self, edit tx: Tx, table_name: Str) {
+  edit game = @games.get_to_edit(table_name) else return  // Its last player has just left.
+  game.tick(Clock.monotonic())
+  @deliver(edit tx, table_name)
 }
 
 pub fn Theater.has_output(self, guest: Guest) -> Bool { @outboxes.at(guest).text != "" }
