@@ -21,7 +21,9 @@ pub type SeatRefusal = name_taken | table_full
 data Seat {
   name: Text,
   score: Int = 0,
-  is_done: Bool = false,  // The phase needn't wait for this player.
+  is_here: Bool = false,
+  is_watching: Bool = false,  // This player came too late to write or vote in this scene.
+  is_done: Bool = false,      // The phase needn't wait for this player.
 }
 
 type Phase = lobby | teaching | writing(Entries) | voting(Ballot) | between_scenes
@@ -43,28 +45,44 @@ pub type Game {
 
 pub fn Game.new(settings: Settings, seed: i128) -> Game { Game { settings, rng: random.new(seed) } }
 
-pub fn Game.is_deserted(self) -> Bool { @seats.is_empty() }
+pub fn Game.is_deserted(self) -> Bool { @present().is_empty() }
 
 pub fn Game.take_messages(edit self) -> List<Message> { replace(edit @messages, []) }
 
-// Seats a player, and returns the name that the table knows them by.
-pub fn Game.join(edit self, name: Str) -> Text fails SeatRefusal {
-  key = unicode.name_key(name)
-  if @seats.any(seat => unicode.name_key(seat.name) == key) { fail SeatRefusal.name_taken }
-  if @seats.size >= max_players { fail SeatRefusal.table_full }
+// Seats a player, and returns the name that the table knows them by. One who left during this game
+// gets their seat back, with its score, its entry and its vote.
+pub fn Game.join(edit self, typed_name: Str) -> Text fails SeatRefusal {
+  key = unicode.name_key(typed_name)
+  at = @seats.find_where(seat => unicode.name_key(seat.name) == key) else @add_seat(typed_name)
+  if @seats[at].is_here { fail SeatRefusal.name_taken }
+  name = @seats[at].name
   @announce("{name} sits down.")
-  @seats.push(Seat { name })
+  @seats[at].is_here = true
   @tell(name, "\n{screens.help()}\n")
-  @tell(name, "Welcome, {name}! At the table: {@seats.map(seat => seat.name).join(", ")}.")
+  @tell(name, "Welcome, {name}! At the table: {@present().join(", ")}.")
+  if @phase is not :lobby { @tell(name, @scene_heading()) }
   @prompt(name)
   name
 }
 
+// A newcomer watches a scene whose entries are already open. Otherwise an author could come back
+// under another name and vote for their own entry.
+fn Game.add_seat(edit self, name: Str) -> Size fails SeatRefusal {
+  if @seats.size >= max_players { fail SeatRefusal.table_full }
+  @seats.push(Seat { name, is_watching: @phase is :writing(_) | :voting(_) })
+  @seats.size - 1
+}
+
 pub fn Game.leave(edit self, name: Str, now: MonotonicTime) {
-  @seats.retain(seat => seat.name != name)
+  @seat(name).is_here = false
+  if @phase is :lobby { @free_empty_seats() }
   @announce("{name} has left.")
   @advance(now)
 }
+
+fn Game.free_empty_seats(edit self) { @seats.retain(seat => seat.is_here) }
+
+fn Game.present(self) -> List<Text> { @seats.filter(seat => seat.is_here).map(seat => seat.name) }
 
 pub fn Game.act(edit self, name: Str, command: Command, now: MonotonicTime) {
   match command {
@@ -102,7 +120,7 @@ pub fn Game.tick(edit self, now: MonotonicTime) {
 
 fn Game.start(edit self, name: Str) {
   if @phase is not :lobby { return @tell(name, "A game is already under way.") }
-  if @seats.size < min_players {
+  if @present().size < min_players {
     return @tell(name, "A game needs at least {min_players} players.")
   }
 
@@ -124,6 +142,7 @@ fn Game.show_words(edit self, name: Str) {
 }
 
 fn Game.hear(edit self, name: Str, typed: Str) {
+  if @seat(name).is_watching { return @prompt(name) }
   match @phase {
     :lobby | :between_scenes => @prompt(name)
     :teaching => @teach(name, typed)
@@ -172,7 +191,7 @@ fn Game.vote(edit self, name: Str, typed: Str) {
 }
 
 fn Game.finish(edit self, name: Str) {
-  if @seat(name).is_done { return }
+  if not @seat(name).is_awaited() { return }
   @seat(name).is_done = true
   waiting = @awaited()
   if not waiting.is_empty() {
@@ -180,8 +199,10 @@ fn Game.finish(edit self, name: Str) {
   }
 }
 
+fn Seat.is_awaited(self) -> Bool { @is_here and not @is_watching and not @is_done }
+
 fn Game.awaited(self) -> List<Text> {
-  @seats.filter(seat => not seat.is_done).map(seat => seat.name)
+  @seats.filter(seat => seat.is_awaited()).map(seat => seat.name)
 }
 
 // Ends each phase that has nobody left to wait for, and starts the clock on a new one.
@@ -204,14 +225,14 @@ fn Game.end_phase(edit self) {
 }
 
 fn Game.open_scene(edit self) {
-  if @seats.size < min_players {
+  if @present().size < min_players {
     @announce("There are too few players to go on.")
     return @end_game()
   }
 
   @scene_number += 1
   @first_lesson = @parrot.lessons.size
-  @announce(screens.scene_heading(@scene(), @scene_number, @program.size))
+  @announce(@scene_heading())
   @begin(:teaching)
 }
 
@@ -240,6 +261,7 @@ fn Game.reveal_ballot(edit self, ballot: Ballot) {
 }
 
 fn Game.close_scene(edit self, outcome: Str) {
+  for edit seat in @seats { seat.is_watching = false }
   @announce("\n{outcome}")
   if @scene_number == @program.size { return @end_game() }
   @announce(screens.scores(@standings()))
@@ -248,6 +270,7 @@ fn Game.close_scene(edit self, outcome: Str) {
 
 fn Game.end_game(edit self) {
   @announce(screens.curtain_call(@standings()))
+  @free_empty_seats()
   @begin(:lobby)
 }
 
@@ -260,12 +283,11 @@ fn Game.begin(edit self, take phase: Phase) {
   @phase = phase
   @timer = none
   for edit seat in @seats { seat.is_done = false }
-  for name in @seats.map(seat => seat.name) { @prompt(name) }
+  for name in @present() { @prompt(name) }
 }
 
 // Tells a player what the table expects of them.
 fn Game.prompt(edit self, name: Str) {
-  if @seat(name).is_done { return @tell(name, "Waiting for {@awaited().join(", ")}.") }
   @tell(name, match @phase {
     :lobby => "When everyone is here, type /start."
     :teaching => screens.teaching_prompt(@scene(), @lessons_left(name))
@@ -273,6 +295,16 @@ fn Game.prompt(edit self, name: Str) {
     :voting(ballot) => screens.voting_prompt(ballot.lines, ballot.entries.get(name))
     :between_scenes => "Press Enter when you're ready for the next scene."
   })
+
+  if @seat(name).is_watching {
+    @tell(name, "You're only watching this scene, since it began without you.")
+  } else if @seat(name).is_done {
+    @tell(name, "You're done. Waiting for {@awaited().join(", ")}.")
+  }
+}
+
+fn Game.scene_heading(self) -> Text {
+  screens.scene_heading(@scene(), @scene_number, @program.size)
 }
 
 fn Game.scene(self) -> read Scene { @program[@scene_number - 1] }
@@ -284,5 +316,5 @@ fn Game.seat(self, name: Str) -> edit Seat {
 fn Game.tell(edit self, name: Str, text: Str) { @messages.push(Message { to: name, text }) }
 
 fn Game.announce(edit self, text: Str) {
-  for seat in @seats { @messages.push(Message { to: seat.name, text }) }
+  for name in @present() { @tell(name, text) }
 }

@@ -163,3 +163,42 @@ test "slow players get one warning, and then the scene goes on with what it has"
 test "the lobby has no clock" {
   expect not table_of(["Ann", "Bob"]).is_due(MonotonicTime.distant_future())
 }
+
+test "a player who comes back keeps their entry and score, and still can't vote for it" {
+  var game = ready_to_vote()
+  game.leave("Ann", Clock.monotonic())
+  _ = game.vote_for("Bob", "my soup is cold")
+  expect game.join("ANN") == "Ann"
+  expect seen_by("Ann", game.take_messages()).contains("my soup is cold   (yours)")
+  expect game.vote_for("Ann", "my soup is cold").contains("can't vote for your own")
+  expect game.all_pass().contains("SCORES: Ann 3")
+}
+
+test "an author can't come back under a new name to vote, but plays from the next scene" {
+  var game = ready_to_vote()
+  game.leave("Ann", Clock.monotonic())
+  _ = game.join("Nan")
+  expect game.vote_for("Nan", "my soup is cold").contains("You're only watching")
+  _ = game.type_in("Bob", "/done")
+  expect game.reply_to("Cy", "/done").contains("That was Ann, who fooled nobody.")
+  for name in ["Bob", "Cy", "Nan"] { _ = game.type_in(name, "") }
+  expect game.reply_to("Nan", "here I am again").starts_with("Squawk!")
+}
+
+test "the table doesn't wait for a player who has left, and frees their seat when the game ends" {
+  var game = ready_to_vote()
+  for name in ["Ann", "Bob"] { _ = game.type_in(name, "/done") }
+  game.leave("Cy", Clock.monotonic())
+  expect seen_by("Ann", game.take_messages()).contains("THE REVEAL")
+  game.leave("Bob", Clock.monotonic())
+  expect game.reply_to("Ann", "").contains("too few players")
+  expect game.seats.map(seat => seat.name) == ["Ann"]
+}
+
+test "leaving and coming back doesn't buy more lessons" {
+  var game = table_of(["Ann", "Bob"])
+  _ = game.type_in("Ann", "/start\na b c d\na b c e\na b c f")
+  game.leave("Ann", Clock.monotonic())
+  _ = game.join("ann")
+  expect game.reply_to("Ann", "a b c g").ends_with("has had enough from you for this scene.")
+}

@@ -26,6 +26,7 @@ pub fn scene_heading(scene: Scene, number: Int, count: Int) -> Text {
 }
 
 pub fn teaching_prompt(scene: Scene, lines_left: Int) -> Text {
+  if lines_left == 0 { return "TEACH: The parrot has all your lines." }
   """
     TEACH: Type {lines_left.with_noun("line", "lines")} for this scene, of {min_lesson_words} to {max_line_words} words. Only the parrot hears.
     It mixes lines best when they share words. Try some of: {scene.cues}
