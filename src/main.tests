@@ -1,7 +1,7 @@
 // These tests run the real main on a simulated network and clock, so a wait takes no time and a
 // race can be repeated.
 import tasks
-import server/scenarios { checkpoint, close, send_sigterm, wait, write_bytes }
+import server/scenarios { checkpoint, close, send_sigterm, wait, write_bytes, write_bytes_until }
 
 fn with_server(scenario: fn()) {
   scenarios.run(main, settings: ["--listen", "127.0.0.1:8090"], scenario)
@@ -10,6 +10,10 @@ fn with_server(scenario: fn()) {
 // Sends text on the named connection, which stays open, and returns what arrives within a second.
 fn send(connection: Str, text: Str) -> Text {
   write_bytes(connection, text, 1s).bytes().utf8_lossy()
+}
+
+fn send_until(connection: Str, text: Str, awaited: Str) -> Text {
+  write_bytes_until(connection, text, 30s, reply => reply.contains(awaited)).bytes().utf8_lossy()
 }
 
 fn receive(connection: Str) -> Text { send(connection, "") }
@@ -88,5 +92,42 @@ test "a game that everyone ignores runs out by itself, and can be started again"
     wait(13m)
     expect receive("Ann").contains("=== CURTAIN")
     expect send("Ann", "/start\n").contains("SCENE 1 OF 3")
+  })
+}
+
+test "players who all act at once get one ballot and one reveal, the same for each" with scenarios {
+  with_server(() => {
+    names = ["Ann", "Bob", "Cy"]
+    lessons = ["my horse is on fire", "the soup is getting cold", "this cake is a lie"]
+    entries = ["my soup is cake", "this horse is cold", "a fire is soup"]
+    for name in names { _ = sit(name) }
+    _ = send("Ann", "/start\n")
+
+    screens = simulate(only: [], () => tasks.map_index(3, i => {
+      var screen = ""
+      for (typed, awaited) in [("{lessons[i]}\n/done\n", "WRITE"), ("{entries[i]}\n", "VOTE")] {
+        screen.add(send_until(names[i], typed, awaited))
+      }
+
+      vote = if screen.contains("1. {entries[i]}") { 2 } else { 1 }
+      screen + send_until(names[i], "{vote}\n", "next scene")
+    }))
+
+    for screen in screens {
+      expect screen.count("VOTE:") == 1 and screen.count("THE REVEAL") == 1
+      expect screen.count("(yours)") == 1 and screen.contains("You voted for")
+      expect screen.cut_text("THE REVEAL").1 == screens[0].cut_text("THE REVEAL").1
+    }
+  })
+}
+
+test "a player who stops reading doesn't hold up the others" with scenarios {
+  with_server(() => {
+    for name in ["Ann", "Bob"] { _ = sit(name) }
+    _ = write_bytes("Bob", "/help\n".repeat(500), 0s)
+    wait(1s)
+    expect send("Ann", "/start\n").contains("TEACH")
+    wait(4m)
+    expect receive("Ann").contains("Bob has left.")
   })
 }
