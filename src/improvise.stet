@@ -16,7 +16,7 @@ pub spec fn every_pair_was_typed(lessons: [Lesson], line: [Word]) -> Bool {
 }
 
 // Returns up to `count` lines to hide among the players' entries, or none at all if the parrot can
-// think of nothing new. Each begins in one of the `prompts`, which keeps it close to the scene.
+// think of nothing new. It favors the `prompts`, which are this scene's lessons.
 pub fn improvise(
   parrot: Parrot,
   prompts: [Lesson],
@@ -31,7 +31,7 @@ pub fn improvise(
 
   attempts = propose(parrot.lessons, prompts, edit rng)
     .filter(line => parrot.objection(line) is none and not entries.has(line))
-  flaws = attempts.map(line => awkwardness(parrot, line))
+  flaws = attempts.map(line => awkwardness(parrot, prompts, line))
 
   var chosen = List<Line>()
   for _ in 0..count {
@@ -88,12 +88,14 @@ fn propose(lessons: [Lesson], prompts: [Lesson], edit rng: Rng) -> List<Line> {
 }
 
 // A good line joins two or three phrases, starts and ends as a taught line did, and doesn't circle.
+// It also has a phrase from this scene, as the players' lines will.
 // The weights were chosen by reading what the parrot says.
-fn awkwardness(parrot: Parrot, line: Line) -> Int {
+fn awkwardness(parrot: Parrot, prompts: [Lesson], line: Line) -> Int {
   phrases = parrot.trace(line) else panic("the parrot only walks along taught pairs")
   var flaws = if phrases.size == 1 { 40 } else { 3 * max(phrases.size - 3, 0) }
   if not parrot.lessons.any(lesson => lesson.line.first() == line.first()) { flaws += 12 }
   if not parrot.lessons.any(lesson => lesson.line.last() == line.last()) { flaws += 20 }
+  if not phrases.any(phrase => prompts.has(phrase.lesson)) { flaws += 30 }
   pairs = pairs_of(line)
   flaws + 20 * (pairs.size - Set.of(pairs).size)
 }

@@ -30,6 +30,18 @@ test "with nothing to cross, it says part of a line, unless the players got ther
   expect attempts(parrot, ["one two three", "two three four"], 3, seed).is_empty()
 }
 
+test "it stays with the scene, though an old one begins with the same word" (seed: Int) {
+  parrot = taught([
+    ("Ann", "the plank is too short"),
+    ("Bob", "my shark is very angry"),
+    ("Cy", "the goose was found guilty"),
+    ("Ann", "our queen was in there"),
+  ])
+  var rng = random.new(seed)
+  lines = improvise(parrot, parrot.lessons[2..], [], 2, edit rng).map(line => show_line(line))
+  expect lines.sorted() == ["our queen was found guilty", "the goose was in there"]
+}
+
 expect attempts(taught([("Ann", "ha ha ha ha")]), [], 3, 1) == ["ha ha ha"]
 expect attempts(Parrot(), [], 3, 1).is_empty()
 
