@@ -1,6 +1,6 @@
 // The parrot's own attempts: random walks along a word chain, of which it keeps the most lifelike.
 import random { Rng }
-import ./parrot { Lesson, Parrot, max_line_words }
+import ./parrot { Lesson, Parrot, max_line_words, min_line_words }
 import ./words { Line, Word }
 
 const walk_count = 80
@@ -29,8 +29,9 @@ pub fn improvise(
   claim every line in result { 3 <= line.size <= 12 and parrot.knows_every_word(line) }
   claim every line in result { result.count(other => other == line) == 1 }
 
-  attempts = propose(parrot.lessons, prompts, edit rng)
-    .filter(line => parrot.objection(line) is none and not entries.has(line))
+  attempts = (walks(parrot.lessons, prompts, edit rng) + scraps(parrot.lessons, prompts)).filter(
+    line => parrot.objection(line) is none and not entries.has(line)
+  )
   flaws = attempts.map(line => awkwardness(parrot, prompts, line))
 
   var chosen = List<Line>()
@@ -61,8 +62,9 @@ fn word_chain(lessons: [Lesson]) -> Map<Word, List<Word>> {
   chain
 }
 
-// Takes some walks, and returns every place where each could have stopped.
-fn propose(lessons: [Lesson], prompts: [Lesson], edit rng: Rng) -> List<Line> {
+// Walks from the first words of some prompts, and returns every place where each could have
+// stopped.
+fn walks(lessons: [Lesson], prompts: [Lesson], edit rng: Rng) -> List<Line> {
   claim every line in result { every_pair_was_typed(lessons, line) }
 
   chain = word_chain(lessons)
@@ -71,9 +73,7 @@ fn propose(lessons: [Lesson], prompts: [Lesson], edit rng: Rng) -> List<Line> {
     invariant every found in lines { every_pair_was_typed(lessons, found) }
 
     prompt = rng.choice(prompts) else break
-    first =
-      (if rng.chance(0.7) { prompt.line.first() } else { rng.choice(prompt.line) }) else continue
-    var line: Line = [first]
+    var line: Line = [prompt.line.first() else panic("a lesson is never empty")]
     while line.size < max_line_words {
       invariant every found in lines { every_pair_was_typed(lessons, found) }
       invariant every_pair_was_typed(lessons, line)
@@ -81,6 +81,22 @@ fn propose(lessons: [Lesson], prompts: [Lesson], edit rng: Rng) -> List<Line> {
       followers = chain.get(line[line.size - 1]) else break
       line.push(rng.choice(followers) else break)
       lines.push_unique(line)
+    }
+  }
+
+  lines
+}
+
+// The shortest pieces of the prompts. They're dull, but they leave the parrot something to say when
+// no lessons cross, however its walks fall.
+fn scraps(lessons: [Lesson], prompts: [Lesson]) -> List<Line> {
+  claim every line in result { every_pair_was_typed(lessons, line) }
+
+  var lines = List<Line>()
+  for lesson in lessons {
+    if not prompts.has(lesson) { continue }
+    for at in 0..lesson.line.size - min_line_words + 1 {
+      lines.push(copy lesson.line[at..at + min_line_words])
     }
   }
 

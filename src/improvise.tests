@@ -42,6 +42,9 @@ test "it stays with the scene, though an old one begins with the same word" (see
   expect lines.sorted() == ["our queen was found guilty", "the goose was in there"]
 }
 
+// With this seed, a search that was wholly random missed the second line.
+expect attempts(taught([("Ann", "one two three four")]), [], 3, 1835862355794).size == 2
+
 expect attempts(taught([("Ann", "ha ha ha ha")]), [], 3, 1) == ["ha ha ha"]
 expect attempts(Parrot(), [], 3, 1).is_empty()
 
