@@ -14,3 +14,19 @@
 5. I get points for spotting the parrot and for each player I fool, and for nothing else.
 6. The reveal credits every parrot phrase to someone who really typed it.
 7. A player who goes quiet, leaves or stops reading can't hold up the table.
+
+## Other rules that a player would notice
+- A name or a table is one word of up to 20 letters and digits that starts with a letter. Case doesn't tell two apart.
+- A typed line has at most 256 bytes. A longer one is refused, and before a player is seated it ends the connection. A line with a control code or bad UTF-8 is refused.
+- An apostrophe inside a word stays. A hyphen, like any other punctuation, splits words.
+- The word list is hidden while players are teaching.
+- An entry or a vote can be changed until its step ends, which is when everyone present is done or time is up. Those who aren't done are warned 20 seconds before.
+- Players who write the same entry share one line on the ballot. None of them can vote for it, and each gets its full points.
+- The parrot adds up to two lines, or three if there are six or more different entries. If no taught lines cross, it says just part of one. It doesn't learn from entries.
+- A scene has no vote if nobody taught in it, nobody wrote an entry, or the parrot has nothing new to say.
+- If several lessons have a phrase, the earliest gets the credit.
+- A newcomer can join a game at any time, but only watches a scene whose teaching is over.
+- An absent player's seat and score are held until the game ends, and count toward the ten. A game ends early if fewer than two are present when a scene would begin.
+- Leaders who tie share the win. If nobody scored, the parrot wins.
+- A table and its game vanish when its last player leaves.
+- A connection is closed if it's silent for 5 minutes before it's seated, or stops reading what it's sent.
