@@ -39,7 +39,8 @@ pub type Game {
   program: List<Scene> = [],  // this game's scenes, in order
   scene_number: Size = 0,     // counted from 1
   first_lesson: Size = 0,     // where this scene's lessons begin among the parrot's
-  parrot: Parrot = Parrot(),
+  // Every command copies the Game, and this is the only part that grows large.
+  parrot: Frozen<Parrot> = Frozen.of(Parrot()),
   messages: List<Message> = [],
 }
 
@@ -124,7 +125,7 @@ fn Game.start(edit self, name: Str) {
     return @tell(name, "A game needs at least {min_players} players.")
   }
 
-  @parrot = Parrot()
+  @parrot = Frozen.of(Parrot())
   @program = @rng.sample(scenes.all, @settings.scene_count)
   @scene_number = 0
   for edit seat in @seats { seat.score = 0 }
@@ -157,7 +158,10 @@ fn Game.teach(edit self, name: Str, typed: Str) {
   }
 
   line = parse_line(typed)
-  @parrot.learn(name, line) catch reason { return @tell(name, screens.objection(reason)) }
+  @parrot.edit_value(parrot => parrot.learn(name, line)) catch reason {
+    return @tell(name, screens.objection(reason))
+  }
+
   left = @lessons_left(name)
   @tell(name, "Squawk! \"{show_line(line)}\" ({lessons_per_scene - left} of {lessons_per_scene})")
   if left == 0 { @finish(name) }
@@ -256,7 +260,7 @@ fn Game.open_vote(edit self, entries: Entries) {
 
 fn Game.reveal_ballot(edit self, ballot: Ballot) {
   for edit seat in @seats { seat.score += ballot.points(seat.name) }
-  @parrot.retire(ballot.lines)
+  @parrot.edit_value(parrot => parrot.retire(ballot.lines))
   @close_scene(screens.the_reveal(ballot, @parrot))
 }
 

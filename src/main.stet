@@ -12,7 +12,7 @@ import ./theater { Shared }
 
 data Options is cli.Cli {
   listen: net.Address,     // where players connect
-  scenes: SceneCount = 3,  // how many scenes a game has, from 1 to 9
+  scenes: SceneCount = 3,  // how many scenes a game has
   time: Duration = 3m,     // how long players have for each step of a scene
 }
 
