@@ -52,11 +52,33 @@ pub fn Ballot.draw_up(
     }
   }
 
+  claim if result is some(ballot) {
+    every line in ballot.lines {
+      if ballot.is_parrots(line) { 3 <= line.size <= 12 and parrot.knows_every_word(line) }
+    }
+  }
+
+  // There's always a right answer, and no line is there twice.
+  claim if result is some(ballot) {
+    any line in ballot.lines { ballot.is_parrots(line) }
+  }
+
+  claim if result is some(ballot) {
+    every line in ballot.lines { ballot.lines.count(other => other == line) == 1 }
+  }
+
   written = Set.of(entries.by_author.values()).keys()
   attempts = improvise(parrot, prompts, written, if written.size < 6 { 2 } else { 3 }, edit rng)
   if attempts.is_empty() { return none }
+  prove every line in written { written.count(other => other == line) == 1 }
+  prove every line in written { attempts.count(other => other == line) == 0 }
+  prove every line in attempts { written.count(other => other == line) == 0 }
+  spec genuine = attempts[0]
+  prove every _, entry in entries.by_author { entry != genuine }
   var lines = written + attempts
+  prove every line in lines { lines.count(other => other == line) == 1 }
   rng.shuffle(edit lines)
+  prove lines.has(genuine)
   Ballot { lines, entries: entries.by_author }
 }
 
