@@ -16,6 +16,9 @@ pub fn Entries.new() -> Entries { Entries {} }
 pub fn Entries.submit(edit self, parrot: Parrot, author: Str, line: Line) fails Objection {
   claim succeeds == (3 <= line.size <= 12 and parrot.knows_every_word(line) and parrot.is_new(line))
   claim if succeeds { @by_author.get(author) == line } else { identical(self, old self) }
+  claim every other: Text {
+    if other != author { @by_author.get(other) == (old @by_author).get(other) }
+  }
 
   if parrot.objection(line) is some(objection) { fail objection }
   @by_author[author] = line

@@ -25,6 +25,7 @@ pub fn Parrot.new() -> Parrot { Parrot {} }
 pub fn Parrot.learn(edit self, teacher: Str, line: Line) fails Objection {
   claim succeeds == (4 <= line.size <= 12)
   claim @lessons == if succeeds { old @lessons + [Lesson { teacher, line }] } else { old @lessons }
+  claim @performed == old @performed
 
   if not (min_lesson_words <= line.size <= max_line_words) {
     fail Objection.wrong_length(min_lesson_words)
@@ -34,7 +35,12 @@ pub fn Parrot.learn(edit self, teacher: Str, line: Line) fails Objection {
 }
 
 // The parrot doesn't learn from a ballot, but nobody may use its lines again.
-pub fn Parrot.retire(edit self, lines: [Line]) { @performed.extend(lines) }
+pub fn Parrot.retire(edit self, lines: [Line]) {
+  claim @performed == old @performed + lines and @lessons == old @lessons
+  claim every line in lines { not @is_new(line) }
+
+  @performed.extend(lines)
+}
 
 // This is sorted, so that it gives away nothing about which words were neighbors.
 pub fn Parrot.vocabulary(self) -> List<Text> {
