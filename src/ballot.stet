@@ -1,7 +1,7 @@
 // One scene's entries, the vote on them, and the points that follow.
 import random { Rng }
-import ./improvise { every_pair_was_typed, improvise }
-import ./parrot { Lesson, Objection, Parrot }
+import ./improvise { improvise }
+import ./parrot { Lesson, Objection, Parrot, every_pair_was_typed }
 import ./words { Line }
 
 pub const points_for_spotting = 2

@@ -1,19 +1,9 @@
 // The parrot's own attempts: random walks along a word chain, of which it keeps the most lifelike.
 import random { Rng }
-import ./parrot { Lesson, Parrot, max_line_words, min_line_words }
+import ./parrot { Lesson, Parrot, every_pair_was_typed, max_line_words, min_line_words, was_typed }
 import ./words { Line, Word }
 
 const walk_count = 80
-
-pub spec fn was_typed(lessons: [Lesson], first: Word, second: Word) -> Bool {
-  any lesson in lessons {
-    any at in 1..lesson.line.size { lesson.line[at - 1] == first and lesson.line[at] == second }
-  }
-}
-
-pub spec fn every_pair_was_typed(lessons: [Lesson], line: [Word]) -> Bool {
-  every at in 1..line.size { was_typed(lessons, line[at - 1], line[at]) }
-}
 
 // Returns up to `count` lines to hide among the players' entries, or none at all if the parrot can
 // think of nothing new. It favors the `prompts`, which are this scene's lessons.

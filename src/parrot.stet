@@ -47,6 +47,16 @@ pub fn Parrot.vocabulary(self) -> List<Text> {
   Set.of(@lessons.flat_map(lesson => lesson.line.map(word => word.text))).keys().sorted()
 }
 
+pub spec fn was_typed(lessons: [Lesson], first: Word, second: Word) -> Bool {
+  any lesson in lessons {
+    any at in 1..lesson.line.size { lesson.line[at - 1] == first and lesson.line[at] == second }
+  }
+}
+
+pub spec fn every_pair_was_typed(lessons: [Lesson], line: [Word]) -> Bool {
+  every at in 1..line.size { was_typed(lessons, line[at - 1], line[at]) }
+}
+
 pub spec fn Parrot.knows_every_word(self, line: [Word]) -> Bool {
   every word in line {
     any lesson in @lessons { lesson.line.has(word) }
@@ -72,18 +82,49 @@ pub fn Parrot.objection(self, line: Line) -> Objection? {
 // A run of words, and the lesson that it came from.
 pub data Phrase { words: Line, lesson: Lesson }
 
+// The phrases are the whole line, in order, and each begins on the word that the one before ended
+// on.
+pub spec fn spell_out(phrases: [Phrase], line: [Word]) -> Bool {
+  last = phrases.last() else return line.size <= 1
+  start = line.size - last.words.size
+  0 <= start < line.size - 1
+    and line[start..] == last.words
+    and spell_out(phrases[..phrases.size - 1], line[..start + 1])
+}
+
+// The phrase is in the lesson that it's credited to, and in none that was taught before that.
+pub spec fn credits_first_teacher(lessons: [Lesson], phrase: Phrase) -> Bool {
+  any at in 0..lessons.size {
+    lessons[at] == phrase.lesson
+      and has_run(lessons[at].line, phrase.words)
+      and every earlier in 0..at { not has_run(lessons[earlier].line, phrase.words) }
+  }
+}
+
 // Splits a line into as few taught phrases as it can. Each begins on the word that the one before
 // ended on, so every pair of neighbors has a teacher. It returns none if some pair was never
 // taught.
 pub fn Parrot.trace(self, line: Line) -> List<Phrase>? {
+  claim (result is not none) == every_pair_was_typed(@lessons, line)
+  claim if result is some(phrases) { spell_out(phrases, line) }
   claim if result is some(phrases) {
     every phrase in phrases {
       @lessons.has(phrase.lesson) and has_run(phrase.lesson.line, phrase.words)
     }
   }
 
+  claim if result is some(phrases) {
+    every phrase in phrases { credits_first_teacher(@lessons, phrase) }
+  }
+
+  claim terminates
+
   var phrases = List<Phrase>(), start = 0
   while start < line.size - 1 {
+    invariant start == 0 or 0 <= start < line.size
+    invariant spell_out(phrases, line[..min(start + 1, line.size)])
+    invariant every at in 1..=start { was_typed(@lessons, line[at - 1], line[at]) }
+
     phrase = try @longest_phrase(line[start..])
     start += phrase.words.size - 1
     phrases.push(phrase)
@@ -94,11 +135,38 @@ pub fn Parrot.trace(self, line: Line) -> List<Phrase>? {
 
 // If several lessons have the phrase, the first to teach it gets the credit.
 fn Parrot.longest_phrase(self, words: [Word]) -> Phrase? {
+  proved require words.size >= 2
+  claim (result is not none) == was_typed(@lessons, words[0], words[1])
+  claim if result is some(phrase) {
+    2 <= phrase.words.size <= words.size
+      and phrase.words == words[..phrase.words.size]
+      and every_pair_was_typed(@lessons, phrase.words)
+      and credits_first_teacher(@lessons, phrase)
+  }
+
+  proof typed_pair_is_a_run(@lessons, words[..2])
   for size in reverse 2..words.size + 1 {
+    invariant size > 2 or not was_typed(@lessons, words[0], words[1])
+
     if @lessons.first_where(lesson => has_run(lesson.line, words[..size])) is some(lesson) {
       return Phrase { words: copy words[..size], lesson }
     }
   }
 
   none
+}
+
+proof fn typed_pair_is_a_run(lessons: [Lesson], pair: [Word]) {
+  require pair.size == 2
+  claim if was_typed(lessons, pair[0], pair[1]) {
+    any lesson in lessons { has_run(lesson.line, pair) }
+  }
+
+  prove every lesson in lessons {
+    every at in 1..lesson.line.size {
+      if lesson.line[at - 1] == pair[0] and lesson.line[at] == pair[1] {
+        lesson.line[at - 1..at + 1] == pair and has_run(lesson.line, pair)
+      }
+    }
+  }
 }
