@@ -24,6 +24,19 @@ pub fn Entries.submit(edit self, parrot: Parrot, author: Str, line: Line) fails 
   @by_author[author] = line
 }
 
+// These are sorted, so that a ballot can't depend on who wrote which, or on who was first.
+fn Entries.lines(self) -> List<Line> {
+  claim every line in result { @by_author.values().has(line) }
+  claim every line in @by_author.values() { result.has(line) }
+  claim result.strictly_sorted((x, y) => x < y)
+
+  distinct = Set.of(@by_author.values()).keys()
+  proof words.lines_can_be_sorted(distinct)
+  lines = distinct.sorted()
+  prove lines.all_distinct(line => line)
+  lines
+}
+
 pub type Ballot {
   pub readonly lines: List<Line>,  // in the order that everyone sees
   pub readonly entries: Map<Text, Line>,
@@ -70,19 +83,69 @@ pub fn Ballot.draw_up(
     every line in ballot.lines { ballot.lines.count(other => other == line) == 1 }
   }
 
-  written = Set.of(entries.by_author.values()).keys()
+  lines = try line_up(parrot, prompts, entries.lines(), edit rng)
+  Ballot { lines, entries: entries.by_author }
+}
+
+// This isn't told who wrote what.
+fn line_up(parrot: Parrot, prompts: [Lesson], written: [Line], edit rng: Rng) -> List<Line>? {
+  proved require written.all_distinct(line => line)
+  claim if result is some(lines) {
+    every line in written { lines.has(line) }
+  }
+
+  claim if result is some(lines) {
+    any line in lines { not written.has(line) }
+  }
+
+  claim if result is some(lines) {
+    every line in lines { lines.count(other => other == line) == 1 }
+  }
+
+  claim if result is some(lines) {
+    every line in lines {
+      written.has(line)
+        or (every_pair_was_typed(parrot.lessons, line)
+          and parrot.is_new(line)
+          and 3 <= line.size <= 12
+          and parrot.knows_every_word(line))
+    }
+  }
+
   attempts = improvise(parrot, prompts, written, if written.size < 6 { 2 } else { 3 }, edit rng)
   if attempts.is_empty() { return none }
   prove every line in written { written.count(other => other == line) == 1 }
   prove every line in written { attempts.count(other => other == line) == 0 }
   prove every line in attempts { written.count(other => other == line) == 0 }
   spec genuine = attempts[0]
-  prove every _, entry in entries.by_author { entry != genuine }
   var lines = written + attempts
   prove every line in lines { lines.count(other => other == line) == 1 }
   rng.shuffle(edit lines)
   prove lines.has(genuine)
-  Ballot { lines, entries: entries.by_author }
+  lines
+}
+
+pub spec fn Entries.has_every_line_of(self, other: Entries) -> Bool {
+  other.by_author.values().all(line => @by_author.values().has(line))
+}
+
+// The same entries make the same ballot, whoever wrote them, however many did and in whatever
+// order. Nothing calls this. It's only here to be proved.
+pub fn ballot_hides_authors(
+  parrot: Parrot,
+  prompts: [Lesson],
+  a: Entries,
+  b: Entries,
+  rng: Rng,
+) -> ProofOnly<Bool> {
+  proved require a.has_every_line_of(b) and b.has_every_line_of(a)
+  claim result
+
+  proof same_members_sorted(a.lines(), b.lines(), (x, y) => x < y)
+  var rng_a = copy rng, rng_b = copy rng
+  first = Ballot.draw_up(parrot, prompts, a, edit rng_a)
+  second = Ballot.draw_up(parrot, prompts, b, edit rng_b)
+  proof_only(first?.lines == second?.lines and identical(rng_a, rng_b))
 }
 
 pub fn Ballot.is_parrots(self, line: Line) -> Bool {

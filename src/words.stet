@@ -6,6 +6,8 @@ import ./names { is_word_character }
 // Lower-case letters and digits, with perhaps an apostrophe between two of them.
 pub type Word { pub readonly text: Text }
 
+pub Word is Ordered
+
 pub type Line = List<Word>
 
 // Anything that can't be part of a word, such as a hyphen or an emoji, separates words.
@@ -41,4 +43,27 @@ pub fn has_run(line: [Word], part: [Word]) -> Bool {
   }
 
   false
+}
+
+pub proof fn lines_can_be_sorted(lines: [Line]) {
+  claim is_strict_weak_order(lines, (a, b) => a < b)
+  claim every a in lines {
+    every b in lines { a < b or b < a or a == b }
+  }
+
+  prove every a in lines {
+    every b in lines {
+      every c in lines {
+        not (a < b and b < a) and (a < b or b < a or a == b) and (not a < c or a < b or b < c)
+      }
+    }
+  } by {
+    order_is_total(a, b, c)
+  }
+}
+
+proof fn order_is_total(a: [Word], b: [Word], c: [Word]) {
+  claim not (a < b and b < a)
+  claim a < b or b < a or a == b
+  claim not a < c or a < b or b < c
 }
