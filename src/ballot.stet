@@ -12,6 +12,10 @@ pub type Entries { pub readonly by_author: Map<Text, Line> = Map() }
 
 pub fn Entries.new() -> Entries { Entries {} }
 
+pub spec fn Entries.suit(self, parrot: Parrot) -> Bool {
+  every _, line in @by_author { parrot.accepts(line) }
+}
+
 // A second entry replaces the author's first.
 pub fn Entries.submit(edit self, parrot: Parrot, author: Str, line: Line) fails Objection {
   claim succeeds == (3 <= line.size <= 12 and parrot.knows_every_word(line) and parrot.is_new(line))
@@ -19,6 +23,8 @@ pub fn Entries.submit(edit self, parrot: Parrot, author: Str, line: Line) fails 
   claim every other: Text {
     if other != author { @by_author.get(other) == (old @by_author).get(other) }
   }
+
+  claim if (old self).suit(parrot) { @suit(parrot) }
 
   if parrot.objection(line) is some(objection) { fail objection }
   @by_author[author] = line
@@ -44,6 +50,13 @@ pub type Ballot {
 }
   // Nobody has voted for their own entry.
   claim every voter, line in @votes { @entries.get(voter) != line }
+
+// Every line passes the same test, and the parrot's own are made of pairs that it was taught.
+pub spec fn Ballot.suits(self, parrot: Parrot) -> Bool {
+  every line in @lines {
+    parrot.accepts(line) and if @is_parrots(line) { every_pair_was_typed(parrot.lessons, line) }
+  }
+}
 
 // Shuffles the parrot's attempts in among the entries. It returns none if the parrot is speechless.
 pub fn Ballot.draw_up(
@@ -73,6 +86,8 @@ pub fn Ballot.draw_up(
       if ballot.is_parrots(line) { 3 <= line.size <= 12 and parrot.knows_every_word(line) }
     }
   }
+
+  claim if result is some(ballot) and entries.suit(parrot) { ballot.suits(parrot) }
 
   // There's always a right answer, and no line is there twice.
   claim if result is some(ballot) {
@@ -104,11 +119,7 @@ fn line_up(parrot: Parrot, prompts: [Lesson], written: [Line], edit rng: Rng) ->
 
   claim if result is some(lines) {
     every line in lines {
-      written.has(line)
-        or (every_pair_was_typed(parrot.lessons, line)
-          and parrot.is_new(line)
-          and 3 <= line.size <= 12
-          and parrot.knows_every_word(line))
+      written.has(line) or (every_pair_was_typed(parrot.lessons, line) and parrot.accepts(line))
     }
   }
 

@@ -3,10 +3,10 @@ import random { Rng }
 import unicode
 import ./ballot { Ballot, Entries }
 import ./commands { Command }
-import ./parrot { Parrot }
+import ./parrot { Lesson, Parrot }
 import ./scenes { Scene }
 import ./screens { Standing, lessons_per_scene }
-import ./words { parse_line, show_line }
+import ./words { Line, parse_line, show_line }
 
 const min_players = 2
 pub const max_players = 10
@@ -42,6 +42,21 @@ pub type Game {
   // Every command copies the Game, and this is the only part that grows large.
   parrot: Frozen<Parrot> = Frozen.of(Parrot()),
   messages: List<Message> = [],
+}
+  claim if @phase is :writing(entries) { entries.suit(@parrot) }
+  claim if @phase is :voting(ballot) { ballot.suits(@parrot) }
+
+  // Until the next game, no line that has been on a ballot is forgotten, so none is on another.
+  claim every pub method {
+    old @phase is :lobby or every line in (old self).staged() { @staged().has(line) }
+  }
+
+  // The parrot learns only what `act` says it does.
+  claim every pub method except [act] { @parrot.lessons == old @parrot.lessons }
+
+// The lines of this game's ballots, including any that's still open.
+spec fn Game.staged(self) -> [Line] {
+  @parrot.performed + if @phase is :voting(ballot) { ballot.lines } else { [] }
 }
 
 pub fn Game.new(settings: Settings, seed: i128) -> Game { Game { settings, rng: random.new(seed) } }
@@ -86,6 +101,18 @@ fn Game.free_empty_seats(edit self) { @seats.retain(seat => seat.is_here) }
 fn Game.present(self) -> List<Text> { @seats.filter(seat => seat.is_here).map(seat => seat.name) }
 
 pub fn Game.act(edit self, name: Str, command: Command, now: MonotonicTime) {
+  // A lesson is a line that its teacher typed while teaching, in this game.
+  claim if old @phase is :lobby and @phase is not :lobby {
+    @parrot.lessons.is_empty() and @parrot.performed.is_empty()
+  }
+
+  claim old @phase is :lobby
+    or @parrot.lessons == old @parrot.lessons
+    or (old @phase is :teaching
+      and command is :say(typed)
+      and @parrot.lessons
+        == old @parrot.lessons + [Lesson { teacher: name, line: parse_line(typed) }])
+
   match command {
     :say(typed) => @hear(name, typed)
     :blank => if @phase is :between_scenes { @finish(name) } else { @prompt(name) }
@@ -153,6 +180,8 @@ fn Game.hear(edit self, name: Str, typed: Str) {
 }
 
 fn Game.teach(edit self, name: Str, typed: Str) {
+  proved require @phase is :teaching
+
   if @lessons_left(name) == 0 {
     return @tell(name, "The parrot has had enough from you for this scene.")
   }
@@ -219,6 +248,9 @@ fn Game.advance(edit self, now: MonotonicTime) {
 }
 
 fn Game.end_phase(edit self) {
+  claim @parrot.performed == (old self).staged()
+  claim @parrot.lessons == old @parrot.lessons
+
   match @phase {
     :lobby => {}
     :teaching => @open_writing()
@@ -249,6 +281,8 @@ fn Game.open_writing(edit self) {
 }
 
 fn Game.open_vote(edit self, entries: Entries) {
+  proved require entries.suit(@parrot)
+
   if entries.by_author.is_empty() {
     return @close_scene("Nobody wrote a line, so there's no vote.")
   }
@@ -259,9 +293,13 @@ fn Game.open_vote(edit self, entries: Entries) {
 }
 
 fn Game.reveal_ballot(edit self, ballot: Ballot) {
+  proved require ballot.suits(@parrot)
+
   for edit seat in @seats { seat.score += ballot.points(seat.name) }
-  @parrot.edit_value(parrot => parrot.retire(ballot.lines))
   @close_scene(screens.the_reveal(ballot, @parrot))
+
+  // This comes last, since the lines of a ballot that's still open have to be new.
+  @parrot.edit_value(parrot => parrot.retire(ballot.lines))
 }
 
 fn Game.close_scene(edit self, outcome: Str) {
@@ -284,6 +322,9 @@ fn Game.standings(self) -> List<Standing> {
 }
 
 fn Game.begin(edit self, take phase: Phase) {
+  proved require if phase is :writing(entries) { entries.suit(@parrot) }
+  proved require if phase is :voting(ballot) { ballot.suits(@parrot) }
+
   @phase = phase
   @timer = none
   for edit seat in @seats { seat.is_done = false }

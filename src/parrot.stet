@@ -67,6 +67,10 @@ pub spec fn Parrot.is_new(self, line: Line) -> Bool {
   not @performed.has(line) and every lesson in @lessons { not has_run(line, lesson.line) }
 }
 
+pub spec fn Parrot.accepts(self, line: Line) -> Bool {
+  3 <= line.size <= 12 and @knows_every_word(line) and @is_new(line)
+}
+
 // Returns why a line can't go on a ballot. The parrot's lines and the players' take the same test.
 pub fn Parrot.objection(self, line: Line) -> Objection? {
   claim (result is none) == (3 <= line.size <= 12 and @knows_every_word(line) and @is_new(line))

@@ -85,6 +85,8 @@ fn numbered(at: Int, line: Line) -> Text { "{"{at + 1}".pad_start(3)}. {show_lin
 
 // The impostors are unmasked first, and the parrot's lines are saved for last.
 pub fn the_reveal(ballot: Ballot, parrot: Parrot) -> Text {
+  proved require ballot.suits(parrot)
+
   var impostors = List<Text>(), genuine = List<Text>()
   for at, line in ballot.lines {
     if ballot.is_parrots(line) {
@@ -109,6 +111,8 @@ fn credit_authors(ballot: Ballot, line: Line) -> Text {
 }
 
 fn credit_teachers(ballot: Ballot, parrot: Parrot, line: Line) -> Text {
+  proved require parrot.trace(line) is not none
+
   voters = ballot.voters(line)
   spotters = if voters.is_empty() { "nobody" } else { "{listed(voters)} (+{points_for_spotting})" }
   var text = "     That was THE PARROT, spotted by {spotters}."
