@@ -167,6 +167,10 @@ pub fn Ballot.is_parrots(self, line: Line) -> Bool {
 
 pub type VoteRefusal = no_such_line | own_entry
 
+pub spec fn Ballot.allows_vote(self, voter: Str, number: Int) -> Bool {
+  1 <= number <= @lines.size and @entries.get(voter) != @lines[number - 1]
+}
+
 // Lines are numbered from 1. A second vote replaces the voter's first.
 pub fn Ballot.vote(edit self, voter: Str, number: Int) fails VoteRefusal {
   claim succeeds == (1 <= number <= @lines.size and @entries.get(voter) != @lines[number - 1])

@@ -1,4 +1,6 @@
 // The game at one table. It uses no ports, and what it has to say waits in `take_messages`.
+part terms
+
 import random { Rng }
 import unicode
 import ./ballot { Ballot, Entries }
@@ -54,10 +56,13 @@ pub type Game {
   // The parrot learns only what `act` says it does.
   claim every pub method except [act] { @parrot.lessons == old @parrot.lessons }
 
-// The lines of this game's ballots, including any that's still open.
-spec fn Game.staged(self) -> [Line] {
-  @parrot.performed + if @phase is :voting(ballot) { ballot.lines } else { [] }
-}
+  // Only a command can change what a player has earned. So when a vote ends, however that happens,
+  // each score goes up by that player's points, and never again.
+  claim every pub method except [act, join] { @keeps_earnings_of(old self) }
+
+  // Seats are held until the game ends, and no two can earn the same points.
+  claim every pub method except [join] { @phase is :lobby or @names() == (old self).names() }
+  claim @seats.all_distinct(seat => seat.name)
 
 pub fn Game.new(settings: Settings, seed: i128) -> Game { Game { settings, rng: random.new(seed) } }
 
@@ -68,6 +73,15 @@ pub fn Game.take_messages(edit self) -> List<Message> { replace(edit @messages, 
 // Seats a player, and returns the name that the table knows them by. One who left during this game
 // gets their seat back, with its score, its entry and its vote.
 pub fn Game.join(edit self, typed_name: Str) -> Text fails SeatRefusal {
+  claim identical(@phase, old @phase) and @seats.size >= old @seats.size
+  claim every at, seat in @seats {
+    if (old @seats).get(at) is some(was) {
+      seat == Seat { ..was, is_here: seat.is_here }
+    } else {
+      seat.score == 0
+    }
+  }
+
   key = unicode.name_key(typed_name)
   at = @seats.find_where(seat => unicode.name_key(seat.name) == key) else @add_seat(typed_name)
   if @seats[at].is_here { fail SeatRefusal.name_taken }
@@ -84,6 +98,8 @@ pub fn Game.join(edit self, typed_name: Str) -> Text fails SeatRefusal {
 // A newcomer watches a scene whose entries are already open. Otherwise an author could come back
 // under another name and vote for their own entry.
 fn Game.add_seat(edit self, name: Str) -> Size fails SeatRefusal {
+  proved require every seat in @seats { seat.name != name }
+
   if @seats.size >= max_players { fail SeatRefusal.table_full }
   @seats.push(Seat { name, is_watching: @phase is :writing(_) | :voting(_) })
   @seats.size - 1
@@ -113,6 +129,47 @@ pub fn Game.act(edit self, name: Str, command: Command, now: MonotonicTime) {
       and @parrot.lessons
         == old @parrot.lessons + [Lesson { teacher: name, line: parse_line(typed) }])
 
+  // What `respond` leaves a player with is what they keep, even if the vote now ends.
+  claim @keeps_earnings_of((old self).after_response(name, command))
+
+  @respond(name, command)
+  @advance(now)
+}
+
+// Takes a command, but leaves it to `advance` to end the phase.
+fn Game.respond(edit self, name: Str, command: Command) {
+  claim @names() == (old self).names()
+  claim if old @phase is :lobby and @phase is not :lobby {
+    @phase is :teaching and every seat in @seats { seat.score == 0 }
+  } else {
+    every at, seat in @seats { seat.score == (old @seats)[at].score }
+  }
+
+  // What a player says becomes their entry or their vote if it's allowed, and changes no other.
+  spec is_playing = (old self).is_playing(name)
+  claim if old @phase is :writing(before) {
+    @phase is :writing(after)
+      and if is_playing and command is :say(typed) and @parrot.accepts(parse_line(typed)) {
+        is_put(after.by_author, before.by_author, name, parse_line(typed))
+      } else {
+        identical(after, before)
+      }
+  }
+
+  claim if old @phase is :voting(before) {
+    @phase is :voting(after)
+      and after.lines == before.lines
+      and identical(after.entries, before.entries)
+      and if is_playing
+          and command is :say(typed)
+          and typed.to_int() is some(number)
+          and before.allows_vote(name, number) {
+            is_put(after.votes, before.votes, name, before.lines[number - 1])
+          } else {
+            identical(after, before)
+          }
+  }
+
   match command {
     :say(typed) => @hear(name, typed)
     :blank => if @phase is :between_scenes { @finish(name) } else { @prompt(name) }
@@ -122,8 +179,13 @@ pub fn Game.act(edit self, name: Str, command: Command, now: MonotonicTime) {
     :help => @tell(name, screens.help())
     :unknown => @tell(name, "There's no such command. /help lists them.")
   }
+}
 
-  @advance(now)
+// Only claims use this, since they can't call a method that edits.
+fn Game.after_response(self, name: Str, command: Command) -> Game {
+  var game = copy self
+  game.respond(name, command)
+  game
 }
 
 // Returns whether `tick` has anything to do.
@@ -240,6 +302,8 @@ fn Game.awaited(self) -> List<Text> {
 
 // Ends each phase that has nobody left to wait for, and starts the clock on a new one.
 fn Game.advance(edit self, now: MonotonicTime) {
+  claim @keeps_earnings_of(old self)
+
   while @phase is not :lobby and @awaited().is_empty() { @end_phase() }
   if @phase is not :lobby and @timer is none {
     time = @settings.phase_time
@@ -248,6 +312,15 @@ fn Game.advance(edit self, now: MonotonicTime) {
 }
 
 fn Game.end_phase(edit self) {
+  claim @keeps_earnings_of(old self)
+  claim @phase is :lobby or @names() == (old self).names()
+  claim if @phase is :writing(entries) { entries.by_author.is_empty() }
+  claim if @phase is :voting(ballot) {
+    old @phase is :writing(entries)
+      and identical(ballot.entries, entries.by_author)
+      and ballot.votes.is_empty()
+  }
+
   claim @parrot.performed == (old self).staged()
   claim @parrot.lessons == old @parrot.lessons
 
@@ -294,6 +367,13 @@ fn Game.open_vote(edit self, entries: Entries) {
 
 fn Game.reveal_ballot(edit self, ballot: Ballot) {
   proved require ballot.suits(@parrot)
+  claim @phase is :between_scenes | :lobby
+  claim @phase is :lobby or @names() == (old self).names()
+  claim every seat in @seats {
+    any was in old @seats {
+      was.name == seat.name and seat.score == was.score + ballot.points(was.name)
+    }
+  }
 
   for edit seat in @seats { seat.score += ballot.points(seat.name) }
   @close_scene(screens.the_reveal(ballot, @parrot))
@@ -303,6 +383,10 @@ fn Game.reveal_ballot(edit self, ballot: Ballot) {
 }
 
 fn Game.close_scene(edit self, outcome: Str) {
+  claim @phase is :between_scenes | :lobby
+  claim @phase is :lobby or @names() == (old self).names()
+  claim @keeps_scores_of(old self)
+
   for edit seat in @seats { seat.is_watching = false }
   @announce("\n{outcome}")
   if @scene_number == @program.size { return @end_game() }
@@ -311,6 +395,9 @@ fn Game.close_scene(edit self, outcome: Str) {
 }
 
 fn Game.end_game(edit self) {
+  claim @phase is :lobby
+  claim @keeps_scores_of(old self)
+
   @announce(screens.curtain_call(@standings()))
   @free_empty_seats()
   @begin(:lobby)
@@ -324,6 +411,8 @@ fn Game.standings(self) -> List<Standing> {
 fn Game.begin(edit self, take phase: Phase) {
   proved require if phase is :writing(entries) { entries.suit(@parrot) }
   proved require if phase is :voting(ballot) { ballot.suits(@parrot) }
+  claim identical(self, Game { ..old self, phase, timer: none, seats: @seats, messages: @messages })
+  claim @seats == (old @seats).map(seat => Seat { ..seat, is_done: false })
 
   @phase = phase
   @timer = none
@@ -333,6 +422,8 @@ fn Game.begin(edit self, take phase: Phase) {
 
 // Tells a player what the table expects of them.
 fn Game.prompt(edit self, name: Str) {
+  claim identical(self, Game { ..old self, messages: @messages })
+
   @tell(name, match @phase {
     :lobby => "When everyone is here, type /start."
     :teaching => screens.teaching_prompt(@scene(), @lessons_left(name))
@@ -361,5 +452,7 @@ fn Game.seat(self, name: Str) -> edit Seat {
 fn Game.tell(edit self, name: Str, text: Str) { @messages.push(Message { to: name, text }) }
 
 fn Game.announce(edit self, text: Str) {
+  claim identical(self, Game { ..old self, messages: @messages })
+
   for name in @present() { @tell(name, text) }
 }
