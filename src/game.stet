@@ -60,11 +60,21 @@ pub type Game {
   // each score goes up by that player's points, and never again.
   claim every pub method except [act, join] { @keeps_earnings_of(old self) }
 
+  // Nobody is kept waiting for a player who has left or is done, or without a clock.
+  claim every pub method {
+    if (old self).is_settled() { @is_settled() }
+  }
+  claim every pub method { @settings == old @settings }
+
   // Seats are held until the game ends, and no two can earn the same points.
   claim every pub method except [join] { @phase is :lobby or @names() == (old self).names() }
   claim @seats.all_distinct(seat => seat.name)
 
-pub fn Game.new(settings: Settings, seed: i128) -> Game { Game { settings, rng: random.new(seed) } }
+pub fn Game.new(settings: Settings, seed: i128) -> Game {
+  claim result.is_settled()
+
+  Game { settings, rng: random.new(seed) }
+}
 
 pub fn Game.is_deserted(self) -> Bool { @present().is_empty() }
 
@@ -73,6 +83,7 @@ pub fn Game.take_messages(edit self) -> List<Message> { replace(edit @messages, 
 // Seats a player, and returns the name that the table knows them by. One who left during this game
 // gets their seat back, with its score, its entry and its vote.
 pub fn Game.join(edit self, typed_name: Str) -> Text fails SeatRefusal {
+  claim @stays_at(old self)
   claim identical(@phase, old @phase) and @seats.size >= old @seats.size
   claim every at, seat in @seats {
     if (old @seats).get(at) is some(was) {
@@ -106,6 +117,14 @@ fn Game.add_seat(edit self, name: Str) -> Size fails SeatRefusal {
 }
 
 pub fn Game.leave(edit self, name: Str, now: MonotonicTime) {
+  claim if (old self).is_settled() and old @phase is not :lobby {
+    if (old self).awaits_someone_but(name) {
+      @stays_at(old self)
+    } else {
+      @moves_on_from(old self, now)
+    }
+  }
+
   @seat(name).is_here = false
   if @phase is :lobby { @free_empty_seats() }
   @announce("{name} has left.")
@@ -132,6 +151,23 @@ pub fn Game.act(edit self, name: Str, command: Command, now: MonotonicTime) {
   // What `respond` leaves a player with is what they keep, even if the vote now ends.
   claim @keeps_earnings_of((old self).after_response(name, command))
 
+  // A step ends just when nobody is left to wait for, so no player can end it for another.
+  claim if (old self).is_settled() and old @phase is not :lobby {
+    if (old self).after_response(name, command).awaits_someone() {
+      @stays_at(old self)
+    } else {
+      @moves_on_from(old self, now)
+    }
+  }
+
+  claim if (old self).is_settled() and old @phase is not :lobby {
+    if (old self).awaits_someone_but(name) {
+      @stays_at(old self)
+    } else {
+      command is not :done or @moves_on_from(old self, now)
+    }
+  }
+
   @respond(name, command)
   @advance(now)
 }
@@ -143,6 +179,23 @@ fn Game.respond(edit self, name: Str, command: Command) {
     @phase is :teaching and every seat in @seats { seat.score == 0 }
   } else {
     every at, seat in @seats { seat.score == (old @seats)[at].score }
+  }
+
+  claim if old @phase is :lobby {
+    old @timer is not none or @timer is none
+  } else {
+    @stays_at(old self)
+  }
+
+  claim if old @phase is not :lobby {
+    every at, seat in @seats {
+      was = (old @seats)[at]
+      seat == was or (was.name == name and seat == Seat { ..was, is_done: true })
+    }
+  }
+
+  claim if command is :done and old @phase is not :lobby {
+    @awaits_someone() == (old self).awaits_someone_but(name)
   }
 
   // What a player says becomes their entry or their vote if it's allowed, and changes no other.
@@ -190,12 +243,18 @@ fn Game.after_response(self, name: Str, command: Command) -> Game {
 
 // Returns whether `tick` has anything to do.
 pub fn Game.is_due(self, now: MonotonicTime) -> Bool {
+  claim if @deadline() is some(deadline) and now >= deadline { result }
+
   timer = @timer else return false
   now >= if timer.needs_warning { timer.deadline - warning_time } else { timer.deadline }
 }
 
 // Hurries the players who are still thinking, or goes on without them.
 pub fn Game.tick(edit self, now: MonotonicTime) {
+  claim if (old self).is_settled() and (old self).deadline() is some(deadline) {
+    if now < deadline { @stays_at(old self) } else { @moves_on_from(old self, now) }
+  }
+
   if not @is_due(now) { return }
   edit timer = @timer else panic("only a timer can be due")
   if now < timer.deadline {
@@ -297,14 +356,39 @@ fn Game.finish(edit self, name: Str) {
 fn Seat.is_awaited(self) -> Bool { @is_here and not @is_watching and not @is_done }
 
 fn Game.awaited(self) -> List<Text> {
+  claim result.is_empty() == not @awaits_someone()
+
   @seats.filter(seat => seat.is_awaited()).map(seat => seat.name)
 }
 
 // Ends each phase that has nobody left to wait for, and starts the clock on a new one.
 fn Game.advance(edit self, now: MonotonicTime) {
   claim @keeps_earnings_of(old self)
+  claim if old @phase is not :lobby or old @timer is none { @is_settled() }
+  claim if old @phase is :lobby or (old self).awaits_someone() {
+    identical(self, Game { ..old self, timer: @timer })
+      and if old @phase is :lobby or old @timer is not none {
+        @timer == old @timer
+      } else {
+        @deadline() == now + @settings.phase_time
+      }
+  } else {
+    @moves_on_from(old self, now)
+  }
 
-  while @phase is not :lobby and @awaited().is_empty() { @end_phase() }
+  claim terminates
+
+  while @phase is not :lobby and @awaited().is_empty() {
+    invariant identical(self, old self)
+      or (old @phase is not :lobby
+        and not (old self).awaits_someone()
+        and @steps_left() < (old self).steps_left()
+        and @timer is none)
+    decreases @steps_left()
+
+    @end_phase()
+  }
+
   if @phase is not :lobby and @timer is none {
     time = @settings.phase_time
     @timer = Timer { deadline: now + time, needs_warning: time > warning_time }
@@ -321,6 +405,7 @@ fn Game.end_phase(edit self) {
       and ballot.votes.is_empty()
   }
 
+  claim old @phase is :lobby or (@steps_left() < (old self).steps_left() and @timer is none)
   claim @parrot.performed == (old self).staged()
   claim @parrot.lessons == old @parrot.lessons
 
@@ -389,7 +474,7 @@ fn Game.close_scene(edit self, outcome: Str) {
 
   for edit seat in @seats { seat.is_watching = false }
   @announce("\n{outcome}")
-  if @scene_number == @program.size { return @end_game() }
+  if @scene_number >= @program.size { return @end_game() }
   @announce(screens.scores(@standings()))
   @begin(:between_scenes)
 }

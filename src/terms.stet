@@ -36,3 +36,45 @@ spec fn is_put(after: Map<Text, Line>, before: Map<Text, Line>, name: Str, line:
 spec fn Game.staged(self) -> [Line] {
   @parrot.performed + if @phase is :voting(ballot) { ballot.lines } else { [] }
 }
+
+spec fn Game.awaits_someone(self) -> Bool {
+  any seat in @seats { seat.is_here and not seat.is_watching and not seat.is_done }
+}
+
+spec fn Game.awaits_someone_but(self, name: Str) -> Bool {
+  any seat in @seats {
+    seat.name != name and seat.is_here and not seat.is_watching and not seat.is_done
+  }
+}
+
+// A game that's under way is waiting for someone who's there, and not for ever.
+spec fn Game.is_settled(self) -> Bool {
+  if @phase is :lobby { @timer is none } else { @awaits_someone() and @timer is not none }
+}
+
+// The most steps that this game can still take, counting the one that it's in.
+spec fn Game.steps_left(self) -> Int {
+  later_scenes = max(@program.size - @scene_number, 0)
+  match @phase {
+    :lobby => 0
+    :teaching => 4 * later_scenes + 3
+    :writing(_) => 4 * later_scenes + 2
+    :voting(_) => 4 * later_scenes + 1
+    :between_scenes => 4 * max(later_scenes, 1)
+  }
+}
+
+spec fn Game.deadline(self) -> MonotonicTime? {
+  if @timer is some(timer) { timer.deadline } else { none }
+}
+
+// It's the same step, with the same deadline.
+spec fn Game.stays_at(self, before: Game) -> Bool {
+  @steps_left() == before.steps_left() and @deadline() == before.deadline()
+}
+
+// The game is over, or it's at a later step, which has its full time.
+spec fn Game.moves_on_from(self, before: Game, now: MonotonicTime) -> Bool {
+  @steps_left() < before.steps_left()
+    and (@phase is :lobby or @deadline() == now + @settings.phase_time)
+}
