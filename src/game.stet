@@ -1,5 +1,5 @@
 // The game at one table. It uses no ports, and what it has to say waits in `take_messages`.
-part terms
+part secrets, terms
 
 import random { Rng }
 import unicode
@@ -154,7 +154,7 @@ pub fn Game.act(edit self, name: Str, command: Command, now: MonotonicTime) {
   // A step ends just when nobody is left to wait for, so no player can end it for another.
   claim if (old self).is_settled() and old @phase is not :lobby {
     if (old self).after_response(name, command).awaits_someone() {
-      @stays_at(old self)
+      @stays_at(old self) and identical(self, (old self).after_response(name, command))
     } else {
       @moves_on_from(old self, now)
     }
@@ -197,6 +197,8 @@ fn Game.respond(edit self, name: Str, command: Command) {
   claim if command is :done and old @phase is not :lobby {
     @awaits_someone() == (old self).awaits_someone_but(name)
   }
+
+  claim old @phase is :lobby or @keeps_command_private(old self, name)
 
   // What a player says becomes their entry or their vote if it's allowed, and changes no other.
   spec is_playing = (old self).is_playing(name)
@@ -259,7 +261,7 @@ pub fn Game.tick(edit self, now: MonotonicTime) {
   edit timer = @timer else panic("only a timer can be due")
   if now < timer.deadline {
     timer.needs_warning = false
-    for name in @awaited() { @tell(name, "Hurry! {warning_time.seconds()} seconds left.") }
+    @tell_each(@awaited(), "Hurry! {warning_time.seconds()} seconds left.")
   } else {
     @announce("Time's up!")
     @end_phase()
@@ -268,6 +270,19 @@ pub fn Game.tick(edit self, now: MonotonicTime) {
 }
 
 fn Game.start(edit self, name: Str) {
+  claim old @phase is :lobby
+    or @messages == old @messages + [Message { to: name, text: "A game is already under way." }]
+  claim @names() == (old self).names()
+  claim if old @phase is :lobby and @phase is not :lobby {
+    @phase is :teaching
+      and @timer is none
+      and @parrot.lessons.is_empty()
+      and @parrot.performed.is_empty()
+      and every seat in @seats { seat.score == 0 }
+  } else {
+    identical(self, Game { ..old self, messages: @messages })
+  }
+
   if @phase is not :lobby { return @tell(name, "A game is already under way.") }
   if @present().size < min_players {
     return @tell(name, "A game needs at least {min_players} players.")
@@ -277,6 +292,7 @@ fn Game.start(edit self, name: Str) {
   @program = @rng.sample(scenes.all, @settings.scene_count)
   @scene_number = 0
   for edit seat in @seats { seat.score = 0 }
+  prove @names() == (old self).names()
   @announce("{name} raises the curtain! Each step has a limit of {@settings.phase_time}.")
   @open_scene()
 }
@@ -287,10 +303,12 @@ fn Game.show_words(edit self, name: Str) {
     return @tell(name, "The parrot keeps its words to itself until teaching ends.")
   }
 
-  @tell(name, screens.vocabulary(@parrot))
+  @tell(name, screens.vocabulary(@parrot.vocabulary()))
 }
 
 fn Game.hear(edit self, name: Str, typed: Str) {
+  claim @keeps_command_private(old self, name)
+
   if @seat(name).is_watching { return @prompt(name) }
   match @phase {
     :lobby | :between_scenes => @prompt(name)
@@ -302,6 +320,11 @@ fn Game.hear(edit self, name: Str, typed: Str) {
 
 fn Game.teach(edit self, name: Str, typed: Str) {
   proved require @phase is :teaching
+  spec is_taught = (old self).taught_by(name) != 3 and 4 <= parse_line(typed).size <= 12
+  claim @taught_by(name) == (old self).taught_by(name) + if is_taught { 1 } else { 0 }
+  claim @seats
+    == if is_taught and @taught_by(name) == 3 { finished(old @seats, name) } else { old @seats }
+  claim @keeps_command_private(old self, name)
 
   if @lessons_left(name) == 0 {
     return @tell(name, "The parrot has had enough from you for this scene.")
@@ -318,39 +341,82 @@ fn Game.teach(edit self, name: Str, typed: Str) {
 }
 
 fn Game.lessons_left(self, name: Str) -> Int {
+  claim result == 3 - @taught_by(name)
+
   lessons_per_scene - @parrot.lessons[@first_lesson..].count(lesson => lesson.teacher == name)
 }
 
 fn Game.write(edit self, name: Str, typed: Str) {
+  claim @answers(
+    old self,
+    name,
+    if @parrot.objection(parse_line(typed)) is some(reason) {
+      screens.objection(reason)
+    } else {
+      screens.entry_accepted(parse_line(typed))
+    },
+  )
+  claim @seats
+    == if @parrot.accepts(parse_line(typed)) { finished(old @seats, name) } else { old @seats }
+  claim @keeps_command_private(old self, name)
+
   :writing(entries) = edit @phase else panic("entries are only taken while writing")
   line = parse_line(typed)
   entries.submit(@parrot, name, line) catch reason { return @tell(name, screens.objection(reason)) }
-  @tell(name, "Your entry is \"{show_line(line)}\". Type another to change it.")
+  @tell(name, screens.entry_accepted(line))
   @finish(name)
 }
 
 fn Game.vote(edit self, name: Str, typed: Str) {
+  claim old @phase is :voting(ballot)
+    and @answers(
+      old self,
+      name,
+      if typed.to_int() is some(number) and 1 <= number <= ballot.lines.size {
+        if ballot.allows_vote(name, number) {
+          screens.vote_accepted(number)
+        } else {
+          screens.own_vote_refused
+        }
+      } else {
+        screens.how_to_vote(ballot.lines.size)
+      },
+    )
+  claim @seats
+    == if old @phase is :voting(ballot)
+        and typed.to_int() is some(number)
+        and ballot.allows_vote(name, number) {
+          finished(old @seats, name)
+        } else {
+          old @seats
+        }
+
+  claim @keeps_command_private(old self, name)
+
   :voting(ballot) = edit @phase else panic("votes are only taken while voting")
-  how = "Type the number of a line, from 1 to {ballot.lines.size}."
+  how = screens.how_to_vote(ballot.lines.size)
   number = typed.to_int() else return @tell(name, how)
   ballot.vote(name, number) catch refusal {
     return @tell(name, match refusal {
       :no_such_line => how
-      :own_entry => "Nice try, but you can't vote for your own entry."
+      :own_entry => screens.own_vote_refused
     })
   }
 
-  @tell(name, "You voted for {number}. Type another number to change it.")
+  @tell(name, screens.vote_accepted(number))
   @finish(name)
 }
 
 fn Game.finish(edit self, name: Str) {
+  claim @seats == finished(old @seats, name)
+  claim @messages == old @messages + if @seats != old @seats { @done_notices(name) } else { [] }
+  claim identical(self, Game { ..old self, seats: @seats, messages: @messages })
+  claim @keeps_command_private(old self, name)
+
   if not @seat(name).is_awaited() { return }
   @seat(name).is_done = true
   waiting = @awaited()
-  if not waiting.is_empty() {
-    @announce("{name} is done. Waiting for {waiting.join(", ")}.")
-  }
+  if not waiting.is_empty() { @announce(screens.done_notice(name, waiting)) }
 }
 
 fn Seat.is_awaited(self) -> Bool { @is_here and not @is_watching and not @is_done }
@@ -419,6 +485,8 @@ fn Game.end_phase(edit self) {
 }
 
 fn Game.open_scene(edit self) {
+  claim if (old self).present().size >= 2 { @phase is :teaching and @names() == (old self).names() }
+
   if @present().size < min_players {
     @announce("There are too few players to go on.")
     return @end_game()
@@ -508,19 +576,25 @@ fn Game.begin(edit self, take phase: Phase) {
 // Tells a player what the table expects of them.
 fn Game.prompt(edit self, name: Str) {
   claim identical(self, Game { ..old self, messages: @messages })
+  claim every viewer: Text {
+    viewer == name or @sent_to(viewer) == (old self).sent_to(viewer)
+  }
 
-  @tell(name, match @phase {
-    :lobby => "When everyone is here, type /start."
-    :teaching => screens.teaching_prompt(@scene(), @lessons_left(name))
-    :writing(_) => screens.writing_prompt(@parrot)
-    :voting(ballot) => screens.voting_prompt(ballot.lines, ballot.entries.get(name))
-    :between_scenes => "Press Enter when you're ready for the next scene."
-  })
-
+  @tell(name, @request(name))
   if @seat(name).is_watching {
     @tell(name, "You're only watching this scene, since it began without you.")
   } else if @seat(name).is_done {
     @tell(name, "You're done. Waiting for {@awaited().join(", ")}.")
+  }
+}
+
+fn Game.request(self, name: Str) -> Text {
+  match @phase {
+    :lobby => "When everyone is here, type /start."
+    :teaching => screens.teaching_prompt(@scene(), @lessons_left(name))
+    :writing(_) => screens.writing_prompt(@parrot.vocabulary())
+    :voting(ballot) => screens.voting_prompt(ballot.lines, ballot.entries.get(name))
+    :between_scenes => "Press Enter when you're ready for the next scene."
   }
 }
 
@@ -536,8 +610,11 @@ fn Game.seat(self, name: Str) -> edit Seat {
 
 fn Game.tell(edit self, name: Str, text: Str) { @messages.push(Message { to: name, text }) }
 
-fn Game.announce(edit self, text: Str) {
-  claim identical(self, Game { ..old self, messages: @messages })
+fn Game.announce(edit self, text: Str) { @tell_each(@present(), text) }
 
-  for name in @present() { @tell(name, text) }
+fn Game.tell_each(edit self, names: [Text], text: Str) {
+  claim identical(self, Game { ..old self, messages: @messages })
+  claim @messages == old @messages + names.map(to => Message { to, text })
+
+  for name in names { @tell(name, text) }
 }

@@ -44,6 +44,10 @@ pub fn Parrot.retire(edit self, lines: [Line]) {
 
 // This is sorted, so that it gives away nothing about which words were neighbors.
 pub fn Parrot.vocabulary(self) -> List<Text> {
+  claim every word: Word {
+    result.has(word.text) == any lesson in @lessons { lesson.line.has(word) }
+  }
+
   Set.of(@lessons.flat_map(lesson => lesson.line.map(word => word.text))).keys().sorted()
 }
 
@@ -81,6 +85,24 @@ pub fn Parrot.objection(self, line: Line) -> Objection? {
   if @lessons.any(lesson => has_run(line, lesson.line)) { return :repeats_a_lesson }
   if @performed.has(line) { return :already_performed }
   none
+}
+
+// All that a refusal adds to the word list is whether the line has a whole lesson inside it.
+pub fn objections_hide_lessons(a: Parrot, b: Parrot, line: Line) -> Bool {
+  claim result
+
+  if a.vocabulary() != b.vocabulary() or a.performed != b.performed { return true }
+  prove every word in line {
+    a.lessons.any(lesson => lesson.line.has(word)) == b.lessons.any(lesson => lesson.line.has(word))
+  }
+
+  proof filter_same(
+    line,
+    word => not a.lessons.any(lesson => lesson.line.has(word)),
+    word => not b.lessons.any(lesson => lesson.line.has(word)),
+  )
+  (first, second) = (a.objection(line), b.objection(line))
+  first == second or first is some(:repeats_a_lesson) or second is some(:repeats_a_lesson)
 }
 
 // A run of words, and the lesson that it came from.

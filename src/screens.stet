@@ -33,16 +33,16 @@ pub fn teaching_prompt(scene: Scene, lines_left: Int) -> Text {
     """
 }
 
-pub fn writing_prompt(parrot: Parrot) -> Text {
+pub fn writing_prompt(known: [Text]) -> Text {
   """
 
-    {vocabulary(parrot)}
+    {vocabulary(known)}
     WRITE: Type one new line of {min_line_words} to {max_line_words} of those words, to pass as the parrot's.
     """
 }
 
-pub fn vocabulary(parrot: Parrot) -> Text {
-  known = parrot.vocabulary()
+// This isn't given the parrot, so it can't show any more of the lessons than their words.
+pub fn vocabulary(known: [Text]) -> Text {
   if known.is_empty() { return "The parrot doesn't know any words yet." }
   var rows = List<Text>(), row = ""
   for word in known {
@@ -57,6 +57,10 @@ pub fn vocabulary(parrot: Parrot) -> Text {
   "The parrot knows these words:\n{rows.join("\n")}"
 }
 
+pub fn done_notice(name: Str, waiting: [Text]) -> Text {
+  "{name} is done. Waiting for {waiting.join(", ")}."
+}
+
 pub fn objection(reason: Objection) -> Text {
   match reason {
     :wrong_length(min_words) =>
@@ -68,6 +72,20 @@ pub fn objection(reason: Objection) -> Text {
     :already_performed => "That line was in an earlier scene's vote. Try a new one."
   }
 }
+
+pub fn entry_accepted(line: Line) -> Text {
+  "Your entry is \"{show_line(line)}\". Type another to change it."
+}
+
+pub fn how_to_vote(line_count: Size) -> Text {
+  "Type the number of a line, from 1 to {line_count}."
+}
+
+pub fn vote_accepted(number: Int) -> Text {
+  "You voted for {number}. Type another number to change it."
+}
+
+pub const own_vote_refused: Text = "Nice try, but you can't vote for your own entry."
 
 // This isn't given the ballot, so it can't show who wrote what, apart from the voter's own entry.
 pub fn voting_prompt(lines: [Line], own_entry: Line?) -> Text {

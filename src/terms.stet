@@ -78,3 +78,12 @@ spec fn Game.moves_on_from(self, before: Game, now: MonotonicTime) -> Bool {
   @steps_left() < before.steps_left()
     and (@phase is :lobby or @deadline() == now + @settings.phase_time)
 }
+
+spec fn finished(seats: [Seat], name: Str) -> [Seat] {
+  opaque
+  seats.map(seat => if seat.name == name and seat.is_here and not seat.is_watching {
+    Seat { ..seat, is_done: true }
+  } else {
+    seat
+  })
+}
