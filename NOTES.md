@@ -4,7 +4,8 @@
 - **What is "a whole line"?** We take the strict reading. A parrot line never has a whole taught line inside it, even with more words around it. It also never equals a player's entry, or a line from any ballot of the same game.
 - **What is "the same punctuation"?** We give everyone none. Every line is cut down to lower-case words, so neither a comma nor a capital can give a player away. Two words are neighbors even if punctuation stood between them.
 - **Must a player's entry follow the parrot's pairs too?** No, only its words. Players see the word list but not each other's taught lines, so a pair that sounds wrong is what a sharp listener has to go on.
-- **Who is a player?** A name at a table. There are no accounts, so one person with two connections is two players, and anyone who knows the table can take an absent player's seat by giving that name.
+- **Who is a player?** A name at a table. There are no accounts, so one person with two connections is two players, and anyone who knows the table can take an absent player's seat by giving that name, and see its entry. One connection is enough for two seats: sit down as Nan, leave during teaching, write as Ann, and come back as Nan to vote for that entry. So rules 3 and 4 are about names, not people. We could make anyone who was away when the writing began watch that scene, but that would punish a dropped connection, and not stop two open ones.
+- **May a refusal give away a lesson?** An entry with a whole taught line inside it is refused, since the parrot never says one. That tells its author that a guess at someone's lesson was right, and there's no limit on guesses. We keep it, since it says nothing of who taught or wrote what.
 
 ## Rules that must always hold
 1. Every two neighboring words in a parrot line were typed side by side at this table, earlier in this game.

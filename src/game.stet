@@ -89,8 +89,12 @@ pub fn Game.join(edit self, typed_name: Str) -> Text fails SeatRefusal {
     if (old @seats).get(at) is some(was) {
       seat == Seat { ..was, is_here: seat.is_here }
     } else {
-      seat.score == 0
+      seat.score == 0 and seat.is_watching == (@phase is :writing(_) | :voting(_))
     }
+  }
+
+  claim if succeeds {
+    any seat in @seats { seat.name == result and seat.is_here }
   }
 
   key = unicode.name_key(typed_name)
@@ -107,7 +111,7 @@ pub fn Game.join(edit self, typed_name: Str) -> Text fails SeatRefusal {
 }
 
 // A newcomer watches a scene whose entries are already open. Otherwise an author could come back
-// under another name and vote for their own entry.
+// under a new name and vote for their own entry. It doesn't stop one who already has two seats.
 fn Game.add_seat(edit self, name: Str) -> Size fails SeatRefusal {
   proved require every seat in @seats { seat.name != name }
 

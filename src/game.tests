@@ -185,6 +185,29 @@ test "an author can't come back under a new name to vote, but plays from the nex
   expect game.reply_to("Nan", "here I am again").starts_with("Squawk!")
 }
 
+// These two show where the rules stop, since a player is only a name. NOTES.md asks about them.
+test "one person who took two seats before the writing began is two players" {
+  var game = table_of(["Nan", "Bob", "Cy"])
+  _ = game.type_in("Bob", "/start\nmy horse is on fire\nthe soup is getting cold")
+  game.leave("Nan", Clock.monotonic())
+  _ = game.join("Ann")
+  _ = game.all_pass()
+  _ = game.type_in("Ann", "my soup is cold")
+  game.leave("Ann", Clock.monotonic())
+  for name in ["Bob", "Cy"] { _ = game.type_in(name, "/done") }
+  _ = game.join("Nan")
+  expect game.vote_for("Nan", "my soup is cold").contains("You voted for")
+  _ = game.type_in("Bob", "/done")
+  expect game.reply_to("Cy", "/done").contains("That was Ann, who fooled Nan (+3).")
+}
+
+test "whoever takes an absent player's seat sees which entry is theirs" {
+  var game = ready_to_vote()
+  for name in ["Ann", "Bob"] { game.leave(name, Clock.monotonic()) }
+  _ = game.join("Bob")
+  expect seen_by("Bob", game.take_messages()).contains("the horse is getting soup   (yours)")
+}
+
 test "the table doesn't wait for a player who has left, and frees their seat when the game ends" {
   var game = ready_to_vote()
   for name in ["Ann", "Bob"] { _ = game.type_in(name, "/done") }
