@@ -1,5 +1,6 @@
-// Plays unruly games at random, and checks each reveal against the rules in NOTES.md. The audience
-// knows only what was typed and what was shown, and calls none of the code that it judges.
+// Plays unruly games at random, and checks each word list, ballot and reveal against the rules in
+// NOTES.md. The audience knows only what was typed and what was shown, and calls none of the code
+// that it judges.
 import random { Rng }
 import ./commands { parse_command }
 import ./game { Game, Message, Settings }
@@ -8,6 +9,7 @@ data Audience {
   lessons: List<(Text, Text)> = [],  // each teacher and line
   performed: Set<Text> = Set(),
   entries: Map<Text, Text> = Map(),
+  ballots: List<Map<Int, Text>> = [],  // each time that this scene's was shown to anyone
   votes: Map<Text, Int> = Map(),
   scores: Map<Text, Int> = Map(),
   reveal_count: Int = 0,
@@ -19,6 +21,8 @@ fn Audience.watch(edit self, typed: Str, messages: [Message]) {
     if text.starts_with("Squawk!") { @lessons.push((to, typed)) }
     if text.starts_with("Your entry is") { @entries[to] = typed }
     if text.starts_with("You voted for") { @votes[to] = typed.to_int() else panic("not a vote") }
+    if text.contains("knows these words:") { @check_word_list(text) }
+    if text.starts_with("\nVOTE:") { @read_ballot(to, text) }
     if to != "Ann" { continue }
 
     if text.contains("raises the curtain") { self = Audience { reveal_count: @reveal_count } }
@@ -30,6 +34,7 @@ fn Audience.watch(edit self, typed: Str, messages: [Message]) {
       }
 
       @entries.clear()
+      @ballots.clear()
       @votes.clear()
     }
   }
@@ -37,26 +42,47 @@ fn Audience.watch(edit self, typed: Str, messages: [Message]) {
 
 fn has_words(line: Str, part: Str) -> Bool { " {line} ".contains(" {part} ") }
 
+fn Audience.check_word_list(self, screen: Str) {
+  rows = screen.lines().filter(row => row.starts_with("  "))
+  shown = rows.flat_map(row => row.words().map(word => Text(word)))
+  taught = @lessons.flat_map(((_, lesson)) => lesson.words().map(word => Text(word)))
+  expect shown == Set.of(taught).keys().sorted()
+}
+
+fn Audience.read_ballot(edit self, voter: Str, screen: Str) {
+  var ballot = Map<Int, Text>()
+  for row in screen.lines()[2..] {
+    (number, some(rest)) = row.trim().cut_text(". ") else panic("not a ballot's row")
+    line = rest.trim_suffix("   (yours)")
+    expect (line != rest) == (@entries.get(voter) == line)
+    ballot[number.to_int() else panic("not a line's number")] = line
+  }
+
+  @ballots.push(ballot)
+}
+
 fn Audience.check_reveal(edit self, screen: Str) {
   @reveal_count += 1
   rows = screen.lines().map(row => row.trim())
   var ballot = Map<Int, Text>()
   for at, row in rows {
-    if row.cut_text(". ") is (number, some(line)) {
-      ballot[number.to_int() else panic("not a line's number")] = line
-      is_entry = @entries.values().has(line)
-      expect rows[at + 1].contains("THE PARROT") == not is_entry
-      @check_line(line, is_entry)
-    }
-
-    if row.cut_text(" <- ") is (phrase, some(source)) {
-      expect @lessons.any(
-        ((teacher, lesson)) => source == "{teacher}: {lesson}"
-          and has_words(lesson, phrase.trim_chars("\""))
-      )
+    (label, some(line)) = row.cut_text(". ") else continue
+    number = label.to_int() else panic("not a line's number")
+    ballot[number] = line
+    authors = @entries.keys().filter(name => @entries.get(name) == line)
+    voters = @votes.keys().filter(name => @votes.get(name) == number)
+    @check_line(line, not authors.is_empty())
+    if authors.is_empty() {
+      expect rows[at + 1] == "That was THE PARROT, spotted by {with_points(voters, 2)}."
+      @check_trace(line, rows[at + 2..])
+    } else {
+      expect rows[at + 1]
+        == "That was {in_words(authors)}, who fooled {with_points(voters, 3 * voters.size)}."
     }
   }
 
+  // A number means the same line to each voter as it does in the reveal.
+  expect not @ballots.is_empty() and @ballots.all(shown => shown == ballot)
   expect @entries.values().all(entry => ballot.values().has(entry))
   for voter, number in @votes {
     line = ballot.get(number) else panic("a vote for no line")
@@ -66,6 +92,32 @@ fn Audience.check_reveal(edit self, screen: Str) {
       if entry == line { @scores.get_or_insert(author, 0) += 3 }
     }
   }
+}
+
+fn in_words(names: [Text]) -> Text {
+  (most, last) = names.sorted().join(",").cut_last(',')
+  if last is some(name) { "{most.replace(",", ", ")} and {name}" } else { most }
+}
+
+fn with_points(voters: [Text], points: Int) -> Text {
+  if voters.is_empty() { "nobody" } else { "{in_words(voters)} (+{points})" }
+}
+
+// The rows below a parrot line spell it out, and each names the first lesson that had its phrase.
+fn Audience.check_trace(self, line: Str, rows: [Str]) {
+  var spelled = Text(line.cut(' ').0)
+  for row in rows {
+    (quoted, some(source)) = row.cut_text(" <- ") else break
+    phrase = quoted.trim_chars("\"")
+    (teacher, lesson) = @lessons.first_where(((_, taught)) => has_words(taught, phrase))
+      else panic("nobody taught \"{phrase}\"")
+    expect source == "{teacher}: {lesson}"
+    (first, some(rest)) = phrase.cut(' ') else panic("a phrase of one word")
+    expect spelled.words().last() == first
+    spelled.add(" {rest}")
+  }
+
+  expect spelled == line
 }
 
 fn Audience.check_line(edit self, line: Str, is_entry: Bool) {

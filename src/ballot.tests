@@ -50,6 +50,16 @@ test "a line's place on the ballot says nothing about who wrote it" {
   expect counts.all(count => 30 <= count <= 70)
 }
 
+test "the parrot adds two lines, or three to six different entries" {
+  (different, parrots) = each((5, 2), (6, 3))
+  names = List.filled_by(7, at => "p{at}")
+  lines = List.filled_by(7, at => "map ".repeat(3 + at % different))
+  ballot =
+    ballot_of(List.filled_by(7, at => (names[at][..], lines[at][..]))) else panic("no ballot")
+  expect ballot.lines.count(line => ballot.is_parrots(line)) == parrots
+  expect ballot.lines.size == different + parrots
+}
+
 test "there's no ballot if the players took all that the parrot could say" {
   parrot = taught([("Ann", "ha ha ha ha")])
   expect ballot_of([("Bob", "ha ha ha")], parrot: parrot) is none
