@@ -160,6 +160,24 @@ test "slow players get one warning, and then the scene goes on with what it has"
   expect seen_by("Bob", game.tick_at(start + 120s)).contains("THE REVEAL")
 }
 
+test "a scene with only watchers left runs to its end, and retires its ballot" {
+  var game = ready_to_write()
+  _ = game.type_in("Ann", "my soup is cold")
+  for name in ["Di", "Ed"] { _ = game.join(name) }
+  for name in ["Ann", "Bob", "Cy"] { game.leave(name, Clock.monotonic()) }
+  expect seen_by("Di", game.take_messages()).contains("That was Ann, who fooled nobody.")
+  expect game.parrot.performed.size == 3
+  _ = game.type_in("Di", "")
+  expect game.reply_to("Ed", "").contains("SCENE 2 OF 2")
+}
+
+test "an absent player's points for the last scene count at the curtain" {
+  var game = ready_to_vote(1)
+  game.leave("Ann", Clock.monotonic())
+  _ = game.vote_for("Bob", "my soup is cold")
+  expect game.reply_to("Cy", "/done").contains("SCORES: Ann 3, Bob 0, Cy 0\n=== CURTAIN: Ann wins")
+}
+
 test "the lobby has no clock" {
   expect not table_of(["Ann", "Bob"]).is_due(MonotonicTime.distant_future())
 }

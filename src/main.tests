@@ -131,3 +131,66 @@ test "a player who stops reading doesn't hold up the others" with scenarios {
     expect receive("Ann").contains("Bob has left.")
   })
 }
+
+test "a player's lines reach nobody else, even a namesake at another table" with scenarios {
+  with_server(() => {
+    for name in ["Ann", "Bob"] { _ = sit(name) }
+    _ = send("namesake", "Ann\nrose\n")
+    _ = send("Ann", "/start\n")
+    _ = receive("Bob")
+    expect send("Ann", "my horse is on fire\n/done\n").contains("my horse is on fire")
+    expect receive("Bob") == "Ann is done. Waiting for Bob.\n"
+    expect send("Bob", "/done\n").contains("WRITE")
+    expect send("Ann", "my fire is horse\n").contains("my fire is horse")
+    expect receive("Bob") == "Ann is done. Waiting for Bob.\n"
+    expect receive("namesake") == ""
+  })
+}
+
+test "a dropped connection keeps its seat, until the table's last player goes" with scenarios {
+  with_server(() => {
+    for name in ["Ann", "Bob"] { _ = sit(name) }
+    _ = send("Ann", "/start\nmy horse is on fire\n")
+    close("Ann")
+    wait(1s)
+    expect send("again", "ANN\nglobe\n").contains("TEACH: Type 2 lines")
+    expect send("again", "the soup is getting cold\n").contains("(2 of 3)")
+
+    for connection in ["again", "Bob"] { close(connection) }
+    wait(1s)
+    expect sit("Ann").ends_with("At the table: Ann.\nWhen everyone is here, type /start.\n")
+    expect send("Ann", "/words\n") == "The parrot doesn't know any words yet.\n"
+  })
+}
+
+test "each table's clock is its own, and chatter doesn't put it off" with scenarios {
+  with_server(() => {
+    for name in ["Ann", "Bob"] { _ = sit(name) }
+    for name in ["Cy", "Di"] { _ = sit(name, "rose") }
+    _ = send("Ann", "/start\n")
+    wait(90s)
+    _ = send("Cy", "/start\n")
+    _ = send("Bob", "\n/help\ntoo short\n/quit\n")
+    _ = send("again", "Bob\nglobe\n")
+    wait(80s)
+    expect not receive("Ann").contains("Time's up!")
+    wait(10s)
+    expect receive("Ann").starts_with("Time's up!")
+    expect receive("Cy") == ""
+    wait(90s)
+    expect receive("Cy").contains("Time's up!")
+  })
+}
+
+test "silence or a long line ends a connection only before it's seated" with scenarios {
+  with_server(() => {
+    _ = sit("Ann")
+    _ = receive("shy")
+    expect send("loud", "{"a".repeat(300)}\n").ends_with("That line is too long. Goodbye!\n")
+    wait(290s)
+    expect receive("shy") == ""
+    wait(20s)
+    expect receive("shy") == "Nobody there? Goodbye!\n"
+    expect send("Ann", "/strat\n") == "There's no such command. /help lists them.\n"
+  })
+}
