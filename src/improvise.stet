@@ -97,6 +97,8 @@ fn scraps(lessons: [Lesson], prompts: [Lesson]) -> List<Line> {
 // It also has a phrase from this scene, as the players' lines will.
 // The weights were chosen by reading what the parrot says.
 fn awkwardness(parrot: Parrot, prompts: [Lesson], line: Line) -> Int {
+  proved require parrot.trace(line) is not none
+
   phrases = parrot.trace(line) else panic("the parrot only walks along taught pairs")
   var flaws = if phrases.size == 1 { 40 } else { 3 * max(phrases.size - 3, 0) }
   if not parrot.lessons.any(lesson => lesson.line.first() == line.first()) { flaws += 12 }
