@@ -48,9 +48,11 @@ fn Worlds.compare(edit self) -> Text {
 
 fn is_ballot_row(row: Str) -> Bool { row.cut('.').0.trim().to_int() is not none }
 
-// A player types one thing in the first world, and another in the second.
+// A player types one thing in the first world, and another in the second. Ann then asks for the
+// word list.
 fn Worlds.type_in(edit self, name: Str, first: Str, second: Str) {
   for at, typed in [first, second] { @games[at].act(name, parse_command(typed), @now) }
+  for edit game in @games { game.act("Ann", :words, @now) }
   _ = @compare()
   for _ in 0..@rng.below(3) { @fidget() }
 }
@@ -164,6 +166,10 @@ fn choices(take game: Game, name: Str, now: MonotonicTime) -> List<Text> {
 
 // The others' votes always differ, and either world may have a pass in place of one.
 fn Worlds.vote(edit self) {
+  if not @hides_ballot and @rng.chance(0.5) {
+    for number in 0..9 { @type_in("Ann", "{number}", "{number}") }
+  }
+
   for _ in 0..8 {
     name = @rng.choice(["Ann"] + others) else panic("nobody is seated")
     [first, second] =
