@@ -250,6 +250,7 @@ fn Game.after_response(self, name: Str, command: Command) -> Game {
 // Returns whether `tick` has anything to do.
 pub fn Game.is_due(self, now: MonotonicTime) -> Bool {
   claim if @deadline() is some(deadline) and now >= deadline { result }
+  claim if result { @deadline() is some(deadline) and now >= deadline - 20s }
 
   timer = @timer else return false
   now >= if timer.needs_warning { timer.deadline - warning_time } else { timer.deadline }
@@ -584,12 +585,21 @@ fn Game.prompt(edit self, name: Str) {
     viewer == name or @sent_to(viewer) == (old self).sent_to(viewer)
   }
 
+  claim @messages
+    == old @messages
+      + [Message { to: name, text: (old self).request(name) }]
+      + if (old self).status(name) is some(text) { [Message { to: name, text }] } else { [] }
+
   @tell(name, @request(name))
+  if @status(name) is some(status) { @tell(name, status) }
+}
+
+fn Game.status(self, name: Str) -> Text? {
   if @seat(name).is_watching {
-    @tell(name, "You're only watching this scene, since it began without you.")
-  } else if @seat(name).is_done {
-    @tell(name, "You're done. Waiting for {@awaited().join(", ")}.")
+    return "You're only watching this scene, since it began without you."
   }
+
+  if @seat(name).is_done { "You're done. Waiting for {@awaited().join(", ")}." } else { none }
 }
 
 fn Game.request(self, name: Str) -> Text {

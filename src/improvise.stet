@@ -65,7 +65,6 @@ fn walks(lessons: [Lesson], prompts: [Lesson], edit rng: Rng) -> List<Line> {
     prompt = rng.choice(prompts) else break
     var line: Line = [prompt.line.first() else panic("a lesson is never empty")]
     while line.size < max_line_words {
-      invariant every found in lines { every_pair_was_typed(lessons, found) }
       invariant every_pair_was_typed(lessons, line)
 
       followers = chain.get(line[line.size - 1]) else break

@@ -92,9 +92,6 @@ pub fn objections_hide_lessons(a: Parrot, b: Parrot, line: Line) -> Bool {
   claim result
 
   if a.vocabulary() != b.vocabulary() or a.performed != b.performed { return true }
-  prove every word in line {
-    a.lessons.any(lesson => lesson.line.has(word)) == b.lessons.any(lesson => lesson.line.has(word))
-  }
 
   proof filter_same(
     line,
@@ -147,9 +144,8 @@ pub fn Parrot.trace(self, line: Line) -> List<Phrase>? {
 
   var phrases = List<Phrase>(), start = 0
   while start < line.size - 1 {
-    invariant start == 0 or 0 <= start < line.size
+    // The phrases so far spell out the line up to and including the word at `start`.
     invariant spell_out(phrases, line[..min(start + 1, line.size)])
-    invariant every at in 1..=start { was_typed(@lessons, line[at - 1], line[at]) }
 
     phrase = try @longest_phrase(line[start..])
     start += phrase.words.size - 1

@@ -84,7 +84,6 @@ pub fn others_commands_keep_secrets(
   b.respond(name, second)
   if a.seats != b.seats { return proof_only(true) }
   prove a.done_notices(name) == b.done_notices(name)
-  prove a.sent_to(viewer) == b.sent_to(viewer)
   proof_only(a.looks_like(b, viewer))
 }
 

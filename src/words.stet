@@ -50,20 +50,4 @@ pub proof fn lines_can_be_sorted(lines: [Line]) {
   claim every a in lines {
     every b in lines { a < b or b < a or a == b }
   }
-
-  prove every a in lines {
-    every b in lines {
-      every c in lines {
-        not (a < b and b < a) and (a < b or b < a or a == b) and (not a < c or a < b or b < c)
-      }
-    }
-  } by {
-    order_is_total(a, b, c)
-  }
-}
-
-proof fn order_is_total(a: [Word], b: [Word], c: [Word]) {
-  claim not (a < b and b < a)
-  claim a < b or b < a or a == b
-  claim not a < c or a < b or b < c
 }
