@@ -56,6 +56,11 @@ pub type Game {
   // The parrot learns only what `act` says it does.
   claim every pub method except [act] { @parrot.lessons == old @parrot.lessons }
 
+  // While a step lasts, only a command can change an entry or a vote.
+  claim every pub method except [act] {
+    if @steps_left() == (old self).steps_left() { identical(@phase, old @phase) }
+  }
+
   // Only a command can change what a player has earned. So when a vote ends, however that happens,
   // each score goes up by that player's points, and never again.
   claim every pub method except [act, join] { @keeps_earnings_of(old self) }
@@ -64,6 +69,7 @@ pub type Game {
   claim every pub method {
     if (old self).is_settled() { @is_settled() }
   }
+
   claim every pub method { @settings == old @settings }
 
   // Seats are held until the game ends, and no two can earn the same points.
