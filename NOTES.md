@@ -30,4 +30,4 @@
 - An absent player's seat and score are held until the game ends, and count toward the ten. A game ends early if fewer than two are present when a scene would begin.
 - Leaders who tie share the win. If nobody scored, the parrot wins.
 - A table and its game vanish when its last player leaves.
-- A connection is closed if it's silent for 5 minutes before it's seated, or stops reading what it's sent.
+- A connection is closed if it's silent for 5 minutes before it's seated, or stops reading what it's sent. One whose network fails is closed after a minute or two.

@@ -1,6 +1,7 @@
 // Handles one connection: it seats the player, and then passes lines between them and their table.
 import net
 import shared_state
+import sockets { Sockets }
 import tasks
 import unicode
 import server/listener { Connection }
@@ -26,10 +27,11 @@ fn leave(guest: Guest) {
 }
 
 pub fn handle_connection(edit connection: Connection) {
+  watch_for_outages(connection.socket)
   connection.send("WHO TAUGHT THE PARROT\n")
   presence = take_seat(edit connection)
   guest = presence.guest
-  connection.idle_timeout = forever  // Friends can be late. TCP keepalive drops a dead connection.
+  connection.idle_timeout = forever  // Friends can be late.
   loop {
     outbox = shared_state.change(Shared, (theater, _) => theater.take_outbox(guest))
     connection.send(outbox.text)
@@ -39,6 +41,15 @@ pub fn handle_connection(edit connection: Connection) {
     if typed.lower_ascii() == "/quit" { return connection.send("Goodbye!\n") }
     shared_state.change(Shared, (theater, tx) => theater.act(edit tx, guest, parse_command(typed)))
   }
+}
+
+// A player whose network vanishes keeps their name, and is waited for, until the connection ends.
+// So end it once text or a probe has gone unacknowledged for a minute. A socket that lacks these
+// options keeps its system's own limits. If you change this, run slow/outages.py.
+fn watch_for_outages(socket: net.Conn) {
+  _ = Sockets.set_option(socket, :user_timeout, :time(60s))
+  _ = Sockets.set_option(socket, :keepalive_idle, :time(20s))
+  _ = Sockets.set_option(socket, :keepalive_interval, :time(10s))
 }
 
 fn take_seat(edit connection: Connection) -> Presence {
