@@ -71,6 +71,14 @@ test "a long or garbled line doesn't cost a player their seat" with scenarios {
   })
 }
 
+test "a backspace that the client sends as DEL isn't taught as a break in a word" with scenarios {
+  with_server(() => {
+    for name in ["Ann", "Bob"] { _ = sit(name) }
+    _ = send("Ann", "/start\n")
+    expect send("Ann", "my hoa\u{7f}rse is on fire\n").starts_with("That line was garbled")
+  })
+}
+
 test "a shutdown tells the players, and doesn't wait for them" with scenarios {
   with_server(() => {
     _ = sit("Ann")
