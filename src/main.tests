@@ -79,6 +79,20 @@ test "a backspace that the client sends as DEL isn't taught as a break in a word
   })
 }
 
+// All of Unicode's control codes are among its first 256 characters.
+test "a line is garbled just if it has a control code other than a tab" with scenarios {
+  with_server(() => {
+    _ = sit("Ann")
+    misjudged = List.filled_by(256, code => u8(code)).filter(code => {
+      if code == '\n' { return false }
+      is_garbled = send("Ann", "a{Char(code)}b\n").starts_with("That line was garbled")
+      is_garbled != (code is 0..=8 | 11..=31 | 127..=159)
+    })
+
+    expect misjudged == []
+  })
+}
+
 test "a shutdown tells the players, and doesn't wait for them" with scenarios {
   with_server(() => {
     _ = sit("Ann")
