@@ -18,7 +18,7 @@
 
 ## Other rules that a player would notice
 - A name or a table is one word of up to 20 letters and digits that starts with a letter. Case doesn't tell two apart.
-- A typed line has at most 256 bytes. A longer one is refused, and before a player is seated it ends the connection. A line with a control code or bad UTF-8 is refused.
+- A typed line has at most 256 bytes. A longer one is refused, and before a player is seated it ends the connection. A line with bad UTF-8, or a control code other than a tab, is refused.
 - An apostrophe inside a word stays. A hyphen, like any other punctuation, splits words.
 - The word list is hidden while players are teaching.
 - An entry or a vote can be changed until its step ends, which is when everyone present is done or time is up. Those who aren't done are warned 20 seconds before.

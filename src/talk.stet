@@ -102,7 +102,8 @@ fn next_line(edit connection: Connection, guest: Guest) -> Text? {
 
   // A plain client sends an arrow key as an escape code, whose letters would be taken for words.
   bytes = try line
-  if bytes.utf8() is some(text) and bytes.all(byte => byte >= ' ' or byte == '\t') {
+  if bytes.utf8() is some(text)
+      and text.chars.all(c => c == '\t' or unicode.category(c) is not :control) {
     return unicode.trim(text)
   }
 
