@@ -243,3 +243,10 @@ test "leaving and coming back doesn't buy more lessons" {
   _ = game.join("ann")
   expect game.reply_to("Ann", "a b c g").ends_with("has had enough from you for this scene.")
 }
+
+test "between scenes, Enter tells a player who's ready whom they're waiting for" {
+  var game = ready_to_vote()
+  _ = game.all_pass()
+  _ = game.type_in("Ann", "")
+  expect game.reply_to("Ann", "").contains("You're done. Waiting for Bob, Cy.")
+}
