@@ -250,3 +250,19 @@ test "between scenes, Enter tells a player who's ready whom they're waiting for"
   _ = game.type_in("Ann", "")
   expect game.reply_to("Ann", "").contains("You're done. Waiting for Bob, Cy.")
 }
+
+// The game is at each of its phases in turn. Ann is done, Bob isn't, and Di has just arrived.
+test "whatever anyone types, whenever they do, they get an answer" {
+  var game = table_of(["Ann", "Bob", "Cy"])
+  for typed in ["/start", "my horse is on fire", "my fire is horse", "/done"][..each(0..5)] {
+    _ = game.type_in("Ann", typed)
+    if typed != "/start" { _ = game.all_pass() }
+  }
+
+  _ = game.type_in("Ann", "/done")
+  _ = game.join("Di")
+  _ = game.take_messages()
+  name = each("Ann", "Bob", "Di")
+  typed = each("", "/done", "/start", "/words", "/help", "/what", "?", "1", "fire is my horse")
+  expect game.reply_to(name, typed) != ""
+}
