@@ -237,9 +237,9 @@ fn Game.respond(edit self, name: Str, command: Command) {
 
   match command {
     :say(typed) => @hear(name, typed)
-    :blank => if @phase is :between_scenes { @finish(name) } else { @prompt(name) }
+    :blank => if @phase is :between_scenes { @pass(name) } else { @prompt(name) }
     :start => @start(name)
-    :done => if @phase is :lobby { @prompt(name) } else { @finish(name) }
+    :done => @pass(name)
     :words => @show_words(name)
     :help => @tell(name, screens.help())
     :unknown => @tell(name, "There's no such command. /help lists them.")
@@ -416,6 +416,11 @@ fn Game.vote(edit self, name: Str, typed: Str) {
 
   @tell(name, screens.vote_accepted(number))
   @finish(name)
+}
+
+// A player whom nobody is waiting for is told where things stand.
+fn Game.pass(edit self, name: Str) {
+  if @phase is not :lobby and @seat(name).is_awaited() { @finish(name) } else { @prompt(name) }
 }
 
 fn Game.finish(edit self, name: Str) {
