@@ -266,3 +266,11 @@ test "whatever anyone types, whenever they do, they get an answer" {
   typed = each("", "/done", "/start", "/words", "/help", "/what", "?", "1", "fire is my horse")
   expect game.reply_to(name, typed) != ""
 }
+
+test "someone who sits down after the curtain can't read the last game's words" {
+  var game = ready_to_vote(1)
+  expect game.all_pass().contains("CURTAIN")
+  _ = game.join("Di")
+  _ = game.take_messages()
+  expect game.reply_to("Di", "/words") == "The parrot doesn't know any words yet."
+}
