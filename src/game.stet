@@ -48,6 +48,9 @@ pub type Game {
   claim if @phase is :writing(entries) { entries.suit(@parrot) }
   claim if @phase is :voting(ballot) { ballot.suits(@parrot) }
 
+  // Nothing that was typed outlasts its game, however that ends.
+  claim if @phase is :lobby { @parrot.lessons.is_empty() and @parrot.performed.is_empty() }
+
   // Until the next game, no line that has been on a ballot is forgotten, so none is on another.
   claim every pub method {
     old @phase is :lobby or every line in (old self).staged() { @staged().has(line) }
