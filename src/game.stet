@@ -51,13 +51,13 @@ pub type Game {
   // Nothing that was typed outlasts its game, however that ends.
   claim if @phase is :lobby { @parrot.lessons.is_empty() and @parrot.performed.is_empty() }
 
-  // Until the next game, no line that has been on a ballot is forgotten, so none is on another.
+  // Until the game ends, no line that has been on a ballot is forgotten, so none is on another.
   claim every pub method {
-    old @phase is :lobby or every line in (old self).staged() { @staged().has(line) }
+    @phase is :lobby or every line in (old self).staged() { @staged().has(line) }
   }
 
   // The parrot learns only what `act` says it does.
-  claim every pub method except [act] { @parrot.lessons == old @parrot.lessons }
+  claim every pub method except [act] { @phase is :lobby or @parrot.lessons == old @parrot.lessons }
 
   // While a step lasts, only a command can change an entry or a vote.
   claim every pub method except [act] {
@@ -154,7 +154,7 @@ pub fn Game.act(edit self, name: Str, command: Command, now: MonotonicTime) {
     @parrot.lessons.is_empty() and @parrot.performed.is_empty()
   }
 
-  claim old @phase is :lobby
+  claim @phase is :lobby
     or @parrot.lessons == old @parrot.lessons
     or (old @phase is :teaching
       and command is :say(typed)
@@ -302,7 +302,6 @@ fn Game.start(edit self, name: Str) {
     return @tell(name, "A game needs at least {min_players} players.")
   }
 
-  @parrot = Frozen.of(Parrot())
   @program = @rng.sample(scenes.all, @settings.scene_count)
   @scene_number = 0
   for edit seat in @seats { seat.score = 0 }
@@ -491,8 +490,8 @@ fn Game.end_phase(edit self) {
   }
 
   claim old @phase is :lobby or (@steps_left() < (old self).steps_left() and @timer is none)
-  claim @parrot.performed == (old self).staged()
-  claim @parrot.lessons == old @parrot.lessons
+  claim @phase is :lobby or @parrot.performed == (old self).staged()
+  claim @phase is :lobby or @parrot.lessons == old @parrot.lessons
 
   match @phase {
     :lobby => {}
@@ -551,7 +550,7 @@ fn Game.reveal_ballot(edit self, ballot: Ballot) {
   @close_scene(screens.the_reveal(ballot, @parrot))
 
   // This comes last, since the lines of a ballot that's still open have to be new.
-  @parrot.edit_value(parrot => parrot.retire(ballot.lines))
+  if @phase is not :lobby { @parrot.edit_value(parrot => parrot.retire(ballot.lines)) }
 }
 
 fn Game.close_scene(edit self, outcome: Str) {
@@ -572,6 +571,8 @@ fn Game.end_game(edit self) {
 
   @announce(screens.curtain_call(@standings()))
   @free_empty_seats()
+  @phase = :lobby
+  @parrot = Frozen.of(Parrot())
   @begin(:lobby)
 }
 
@@ -583,6 +584,7 @@ fn Game.standings(self) -> List<Standing> {
 fn Game.begin(edit self, take phase: Phase) {
   proved require if phase is :writing(entries) { entries.suit(@parrot) }
   proved require if phase is :voting(ballot) { ballot.suits(@parrot) }
+  proved require if phase is :lobby { @phase is :lobby }
   claim identical(self, Game { ..old self, phase, timer: none, seats: @seats, messages: @messages })
   claim @seats == (old @seats).map(seat => Seat { ..seat, is_done: false })
 
