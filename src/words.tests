@@ -4,6 +4,7 @@ expect tidy("  Stop, THIEF!!  That's   my hat... ") == "stop thief that's my hat
 expect tidy("'Yo-ho-ho,' she didn’t say") == "yo ho ho she didn't say"
 expect tidy("it''s '''odd'''") == "it s odd"
 expect tidy("CAFE\u{301} Привет 42") == "café привет 42"
+expect tidy("İyi bir gün") == "iyi bir gün"
 expect tidy("pi\u{200b}rate \u{2764}\u{fe0f} \u{301}ship") == "pirate ship"
 expect parse_line(each("", " ", "?!", "' '", "\u{301}")).is_empty()
 
