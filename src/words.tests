@@ -17,6 +17,16 @@ test "a line is shown as single-spaced words, which can be typed back" (typed: T
   }
 }
 
+test "no capital, in any script, makes a word differ from its lower case" {
+  capitals = List
+    .filled_by(0x2_0000, code => u32(code))
+    .filter_map(code => Char.of(code))
+    .filter(c => unicode.is_letter(c) and unicode.lower_char(c) != c)
+  expect capitals.size > 1000
+  expect capitals.filter(c => tidy("{c}a") != tidy("{unicode.lower_char(c)}a")) == []
+  expect capitals.filter(c => tidy(unicode.nfd("{c}a")) != tidy("{c}a")) == []
+}
+
 test "a run is made of whole, neighboring words" {
   line = parse_line("the cat sat down")
   expect has_run(line, parse_line(each("the cat", "sat down", "the cat sat down")))
