@@ -17,7 +17,8 @@ pub fn parse_line(typed: Str) -> Line {
     if not unicode.is_default_ignorable(c) { visible.push_char(c) }
   }
 
-  plain = unicode.nfc(unicode.lower(visible))
+  // `lower` would leave the dot of a capital İ behind, as an accent on the i.
+  plain = unicode.nfc(unicode.lower(unicode.nfc(visible).replace("İ", "i")))
   var line = List<Word>()
   for run in unicode.split_where(plain, c => c != '\'' and not is_word_character(c)) {
     for piece in run.split_text("''") {
