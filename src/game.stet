@@ -96,7 +96,7 @@ pub fn Game.join(edit self, typed_name: Str) -> Text fails SeatRefusal {
   claim identical(@phase, old @phase) and @seats.size >= old @seats.size
   claim every at, seat in @seats {
     if (old @seats).get(at) is some(was) {
-      seat == Seat { ..was, is_here: seat.is_here }
+      seat == Seat { ..was, is_here: was.is_here or (succeeds and result == was.name) }
     } else {
       seat.score == 0 and seat.is_watching == (@phase is :writing(_) | :voting(_))
     }
@@ -105,6 +105,20 @@ pub fn Game.join(edit self, typed_name: Str) -> Text fails SeatRefusal {
   claim if succeeds {
     any seat in @seats { seat.name == result and seat.is_here }
   }
+
+  // Nobody gets a seat that has another name on it, or that someone is sitting in.
+  claim if succeeds {
+    unicode.name_key(result) == unicode.name_key(typed_name)
+      and every was in old @seats { not (was.name == result and was.is_here) }
+  }
+
+  // A held seat can be had back, even at a full table, and a newcomer can have a free one.
+  claim succeeds
+    == if (old self).seat_named(typed_name) is some(held) {
+      not held.is_here
+    } else {
+      old @seats.size < 10
+    }
 
   key = unicode.name_key(typed_name)
   at = @seats.find_where(seat => unicode.name_key(seat.name) == key) else @add_seat(typed_name)

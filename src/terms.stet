@@ -3,6 +3,10 @@ part of game
 
 spec fn Game.names(self) -> [Text] { @seats.map(seat => seat.name) }
 
+spec fn Game.seat_named(self, typed: Str) -> Seat? {
+  @seats.first_where(seat => unicode.name_key(seat.name) == unicode.name_key(typed))
+}
+
 spec fn Game.is_playing(self, name: Str) -> Bool {
   any seat in @seats { seat.name == name and not seat.is_watching }
 }
