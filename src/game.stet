@@ -79,6 +79,10 @@ pub type Game {
   claim every pub method except [join] { @phase is :lobby or @names() == (old self).names() }
   claim @seats.all_distinct(seat => seat.name)
 
+  // Only `join` makes a watcher, who goes on watching just until the scene ends.
+  claim @phase is :writing(_) | :voting(_) or @has_no_watchers()
+  claim every pub method except [join] { @keeps_watchers_of(old self) }
+
 pub fn Game.new(settings: Settings, seed: i128) -> Game {
   claim result.is_settled()
 
@@ -196,12 +200,14 @@ pub fn Game.act(edit self, name: Str, command: Command, now: MonotonicTime) {
   }
 
   @respond(name, command)
+  prove if old @phase is :lobby and @phase is not :lobby { @awaits_someone() }
   @advance(now)
 }
 
 // Takes a command, but leaves it to `advance` to end the phase.
 fn Game.respond(edit self, name: Str, command: Command) {
   claim @names() == (old self).names()
+  claim @keeps_watchers_of(old self) and @staged() == (old self).staged()
   claim if old @phase is :lobby and @phase is not :lobby {
     @phase is :teaching and every seat in @seats { seat.score == 0 }
   } else {
@@ -461,7 +467,10 @@ fn Game.awaited(self) -> List<Text> {
 
 // Ends each phase that has nobody left to wait for, and starts the clock on a new one.
 fn Game.advance(edit self, now: MonotonicTime) {
-  claim @keeps_earnings_of(old self)
+  claim @keeps_earnings_of(old self) and @keeps_watchers_of(old self)
+  claim @phase is :lobby or @parrot.lessons == old @parrot.lessons
+  claim @phase is :lobby or every line in (old self).staged() { @staged().has(line) }
+  claim if @phase is :writing(_) | :voting(_) { old @phase is not :between_scenes }
   claim if old @phase is not :lobby or old @timer is none { @is_settled() }
   claim if old @phase is :lobby or (old self).awaits_someone() {
     identical(self, Game { ..old self, timer: @timer })
@@ -482,6 +491,9 @@ fn Game.advance(edit self, now: MonotonicTime) {
         and not (old self).awaits_someone()
         and @steps_left() < (old self).steps_left()
         and @timer is none)
+    invariant @keeps_watchers_of(old self)
+    invariant if @phase is :teaching { identical(self, old self) or @awaits_someone() }
+    invariant if @phase is :writing(_) | :voting(_) { old @phase is not :between_scenes }
     decreases @steps_left()
 
     @end_phase()
@@ -494,7 +506,9 @@ fn Game.advance(edit self, now: MonotonicTime) {
 }
 
 fn Game.end_phase(edit self) {
-  claim @keeps_earnings_of(old self)
+  claim @keeps_earnings_of(old self) and @keeps_watchers_of(old self)
+  claim if @phase is :teaching { @awaits_someone() }
+  claim if @phase is :writing(_) { old @phase is :teaching }
   claim @phase is :lobby or @names() == (old self).names()
   claim if @phase is :writing(entries) { entries.by_author.is_empty() }
   claim if @phase is :voting(ballot) {
@@ -517,6 +531,8 @@ fn Game.end_phase(edit self) {
 }
 
 fn Game.open_scene(edit self) {
+  proved require @has_no_watchers()
+  claim @phase is :lobby or (@phase is :teaching and @awaits_someone())
   claim if (old self).present().size >= 2 { @phase is :teaching and @names() == (old self).names() }
 
   if @present().size < min_players {
@@ -580,6 +596,7 @@ fn Game.close_scene(edit self, outcome: Str) {
 }
 
 fn Game.end_game(edit self) {
+  proved require @has_no_watchers()
   claim @phase is :lobby
   claim @keeps_scores_of(old self)
 
@@ -599,6 +616,7 @@ fn Game.begin(edit self, take phase: Phase) {
   proved require if phase is :writing(entries) { entries.suit(@parrot) }
   proved require if phase is :voting(ballot) { ballot.suits(@parrot) }
   proved require if phase is :lobby { @phase is :lobby }
+  proved require phase is :writing(_) | :voting(_) or @has_no_watchers()
   claim identical(self, Game { ..old self, phase, timer: none, seats: @seats, messages: @messages })
   claim @seats == (old @seats).map(seat => Seat { ..seat, is_done: false })
 

@@ -24,6 +24,17 @@ spec fn Game.keeps_earnings_of(self, before: Game) -> Bool {
   }
 }
 
+spec fn Game.has_no_watchers(self) -> Bool {
+  every seat in @seats { not seat.is_watching }
+}
+
+spec fn Game.keeps_watchers_of(self, before: Game) -> Bool {
+  if @phase is :writing(_) | :voting(_) {
+    @seats.size == before.seats.size
+      and every at, seat in @seats { seat.is_watching == before.seats[at].is_watching }
+  }
+}
+
 spec fn Game.keeps_scores_of(self, before: Game) -> Bool {
   every seat in @seats {
     any was in before.seats { was.name == seat.name and was.score == seat.score }
