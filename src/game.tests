@@ -126,6 +126,19 @@ test "the parrot remembers earlier scenes, and the next game starts afresh" {
   expect ending_again.contains("Nobody fed the parrot") and ending_again.contains("Ann 0, Bob 0")
 }
 
+test "the parrot's lines come from this scene, though the last has better ones left" {
+  var game = ready_to_write()
+  _ = game.all_pass()
+  _ = game.all_pass()
+  _ = game.type_in("Ann", "one two three four")
+  _ = game.all_pass()
+  _ = game.type_in("Ann", "my soup is cold")
+  _ = game.all_pass()
+  :voting(ballot) = game.phase else panic("there's no vote")
+  expect ballot.lines.map(line => show_line(line)).sorted()
+    == ["my soup is cold", "one two three", "two three four"]
+}
+
 test "leaders who tie share the win, and nobody wins with no points" {
   var tied = ready_to_vote(1), scoreless = ready_to_vote(1)
   for name in ["Bob", "Cy"] { _ = tied.vote_for(name, "the soup is on fire") }
@@ -203,7 +216,7 @@ test "an author can't come back under a new name to vote, but plays from the nex
   expect game.reply_to("Nan", "here I am again").starts_with("Squawk!")
 }
 
-// These two show where the rules stop, since a player is only a name. NOTES.md asks about them.
+// These three show where the rules stop, since a player is only a name. NOTES.md asks about them.
 test "one person who took two seats before the writing began is two players" {
   var game = table_of(["Nan", "Bob", "Cy"])
   _ = game.type_in("Bob", "/start\nmy horse is on fire\nthe soup is getting cold")
@@ -224,6 +237,16 @@ test "whoever takes an absent player's seat sees which entry is theirs" {
   for name in ["Ann", "Bob"] { game.leave(name, Clock.monotonic()) }
   _ = game.join("Bob")
   expect seen_by("Bob", game.take_messages()).contains("the horse is getting soup   (yours)")
+}
+
+test "whoever takes an absent player's seat can change their vote" {
+  var game = ready_to_vote()
+  _ = game.vote_for("Bob", "the soup is on fire")
+  game.leave("Bob", Clock.monotonic())
+  _ = game.join("Bob")
+  _ = game.vote_for("Bob", "my soup is cold")
+  _ = game.type_in("Ann", "/done")
+  expect game.reply_to("Cy", "/done").contains("SCORES: Ann 3, Bob 0, Cy 0")
 }
 
 test "the table doesn't wait for a player who has left, and frees their seat when the game ends" {

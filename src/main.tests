@@ -154,6 +154,21 @@ test "a player who stops reading doesn't hold up the others" with scenarios {
   })
 }
 
+test "a player who falls too far behind is told so, and can connect again" with scenarios {
+  with_server(() => {
+    name = "𐐀".repeat(20)
+    _ = sit("Bob")
+    _ = write_bytes("Bob", "/help\n".repeat(500), 0s)
+    for _ in 0..1500 {
+      _ = write_bytes("restless", "{name}\nglobe\n/quit\n", 1s)
+      close("restless")
+    }
+
+    expect receive("Bob").ends_with("You fell too far behind. Please connect again.\n")
+    expect send("again", "Bob\nglobe\n").contains("Welcome, Bob!")
+  })
+}
+
 test "a player's lines reach nobody else, even a namesake at another table" with scenarios {
   with_server(() => {
     for name in ["Ann", "Bob"] { _ = sit(name) }
