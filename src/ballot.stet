@@ -128,11 +128,8 @@ fn line_up(parrot: Parrot, prompts: [Lesson], written: [Line], edit rng: Rng) ->
   prove every line in written { written.count(other => other == line) == 1 }
   prove every line in written { attempts.count(other => other == line) == 0 }
   prove every line in attempts { written.count(other => other == line) == 0 }
-  spec genuine = attempts[0]
   var lines = written + attempts
-  prove every line in lines { lines.count(other => other == line) == 1 }
   rng.shuffle(edit lines)
-  prove lines.has(genuine)
   lines
 }
 

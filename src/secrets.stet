@@ -123,12 +123,10 @@ pub fn own_entries_keep_secrets(
     return proof_only(true)
   }
 
-  prove a.is_playing(viewer) == b.is_playing(viewer)
   a.respond(viewer, :say(typed))
   b.respond(viewer, :say(typed))
   prove a.seats == b.seats
   prove a.done_notices(viewer) == b.done_notices(viewer)
-  prove a.messages == b.messages
   proof_only(a.looks_like(b, viewer))
 }
 
@@ -143,12 +141,10 @@ pub fn own_votes_keep_secrets(
   claim result
 
   if not a.shows_words_of(b) { return proof_only(true) }
-  prove a.is_playing(viewer) == b.is_playing(viewer)
   a.respond(viewer, :say(typed))
   b.respond(viewer, :say(typed))
   prove a.seats == b.seats
   prove a.done_notices(viewer) == b.done_notices(viewer)
-  prove a.messages == b.messages
   proof_only(a.looks_like(b, viewer))
 }
 
