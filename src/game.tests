@@ -216,37 +216,82 @@ test "an author can't come back under a new name to vote, but plays from the nex
   expect game.reply_to("Nan", "here I am again").starts_with("Squawk!")
 }
 
-// These three show where the rules stop, since a player is only a name. NOTES.md asks about them.
-test "one person who took two seats before the writing began is two players" {
+// A player quits, and someone sits down under a name. It returns what they're shown.
+fn Game.come_back(edit self, name: Str, new_name: Str) -> Text {
+  @leave(name, Clock.monotonic())
+  seated = @join(new_name) catch _ { panic("a seat was refused") }
+  seen_by(seated, @take_messages())
+}
+
+const back_notice =
+  "You're only watching until this scene ends. Anything you handed in still counts."
+
+test "whoever takes a seat during the writing can't replace its entry, and plays the next scene" {
+  var game = ready_to_write()
+  _ = game.type_in("Bob", "the horse is cold")
+  expect game.come_back("Bob", "Bob").ends_with(back_notice)
+  answer = game.reply_to("Bob", "cold cold cold")
+  expect answer.contains("cold  fire  getting") and answer.ends_with(back_notice)
+  _ = game.type_in("Ann", "my soup is cold")
+  messages = game.type_in("Cy", "/done")
+  for name in ["Ann", "Bob", "Cy"] {
+    ballot = seen_by(name, messages)
+    expect ballot.lines().any(row => row.ends_with(". the horse is cold"))
+    expect not ballot.contains("cold cold cold")
+  }
+
+  _ = game.vote_for("Cy", "the horse is cold")
+  expect game.reply_to("Ann", "/done").contains("SCORES: Bob 3, Ann 0, Cy 0")
+
+  for name in ["Ann", "Bob", "Cy"] { _ = game.type_in(name, "") }
+  expect game.reply_to("Bob", "this cake is a lie").starts_with("Squawk!")
+  _ = game.all_pass()
+  expect game.reply_to("Bob", "my cake is soup").starts_with("Your entry is")
+  _ = game.all_pass()
+  expect game.reply_to("Bob", "").contains("my cake is soup   (yours)")
+  expect game.vote_for("Bob", "this cake is a").starts_with("You voted for")
+  expect game.all_pass().contains("SCORES: Bob 5, Ann 0, Cy 0")
+}
+
+test "an author can't vote for their entry from a seat that they left before the writing" {
   var game = table_of(["Nan", "Bob", "Cy"])
-  _ = game.type_in("Bob", "/start\nmy horse is on fire\nthe soup is getting cold")
-  game.leave("Nan", Clock.monotonic())
-  _ = game.join("Ann")
+  _ = game.type_in("Nan", "/start")
+  _ = game.come_back("Nan", "Ann")
+  _ = game.type_in("Ann", "my horse is on fire")
+  _ = game.type_in("Bob", "the soup is getting cold")
   _ = game.all_pass()
   _ = game.type_in("Ann", "my soup is cold")
-  game.leave("Ann", Clock.monotonic())
   for name in ["Bob", "Cy"] { _ = game.type_in(name, "/done") }
-  _ = game.join("Nan")
-  expect game.vote_for("Nan", "my soup is cold").contains("You voted for")
+  _ = game.come_back("Ann", "Nan")
+  expect game.vote_for("Nan", "my soup is cold").ends_with(back_notice)
   _ = game.type_in("Bob", "/done")
-  expect game.reply_to("Cy", "/done").contains("That was Ann, who fooled Nan (+3).")
+  expect game.reply_to("Cy", "/done").contains("That was Ann, who fooled nobody.")
 }
 
-test "whoever takes an absent player's seat sees which entry is theirs" {
-  var game = ready_to_vote()
-  for name in ["Ann", "Bob"] { game.leave(name, Clock.monotonic()) }
-  _ = game.join("Bob")
-  expect seen_by("Bob", game.take_messages()).contains("the horse is getting soup   (yours)")
+test "a player who comes back during the teaching plays that scene" {
+  var game = table_of(["Ann", "Bob", "Cy"])
+  _ = game.type_in("Ann", "/start\nmy horse is on fire")
+  _ = game.type_in("Bob", "the soup is getting cold")
+  expect game.come_back("Bob", "Bob").contains("TEACH: Type 2 lines")
+  _ = game.all_pass()
+  expect game.reply_to("Bob", "the horse is cold").starts_with("Your entry is")
+  _ = game.all_pass()
+  expect game.vote_for("Bob", "the soup is on fire").starts_with("You voted for")
 }
 
-test "whoever takes an absent player's seat can change their vote" {
+test "a player who comes back between scenes plays the next one" {
   var game = ready_to_vote()
-  _ = game.vote_for("Bob", "the soup is on fire")
-  game.leave("Bob", Clock.monotonic())
-  _ = game.join("Bob")
-  _ = game.vote_for("Bob", "my soup is cold")
-  _ = game.type_in("Ann", "/done")
-  expect game.reply_to("Cy", "/done").contains("SCORES: Ann 3, Bob 0, Cy 0")
+  _ = game.all_pass()
+  expect game.come_back("Bob", "Bob").ends_with("ready for the next scene.")
+  _ = game.all_pass()
+  expect game.reply_to("Bob", "this cake is a lie").starts_with("Squawk!")
+}
+
+test "a newcomer is told why they're watching, and is back in a held seat if they return" {
+  var game = if each(true, false) { ready_to_write() } else { ready_to_vote() }
+  expect game.come_back("Cy", "Di")
+    .ends_with("You're only watching this scene, since it began without you.")
+  expect game.come_back("Di", "Di").ends_with(back_notice)
 }
 
 test "the table doesn't wait for a player who has left, and frees their seat when the game ends" {

@@ -200,6 +200,38 @@ test "a dropped connection keeps its seat, until the table's last player goes" w
   })
 }
 
+// Returns what a player types to vote for a line.
+fn vote_on(ballot: Str, line: Str) -> Text {
+  row = ballot.lines().first_where(row => row.contains(". {line}")) else panic("it isn't there")
+  "{row.cut('.').0.trim()}\n"
+}
+
+test "whoever takes a seat during the vote can't see its entry or change its vote" with scenarios {
+  with_server(() => {
+    for name in ["Ann", "Bob", "Cy"] { _ = sit(name) }
+    _ = send("Ann", "/start\nmy horse is on fire\n/done\n")
+    _ = send("Bob", "the soup is getting cold\n/done\n")
+    _ = send("Cy", "/done\n")
+    _ = send("Ann", "my soup is cold\n")
+    _ = send("Bob", "the horse is cold\n")
+    ballot = send("Cy", "/done\n")
+    expect send("Bob", "{vote_on(ballot, "the soup is on fire")}/quit\n").contains("You voted for")
+
+    screen = send("thief", "Bob\nglobe\n")
+    expect screen.contains(". the horse is cold\n") and not screen.contains("(yours)")
+    answers = ["my soup is cold", "the horse is cold", "my horse is getting cold"].map(
+      line => send("thief", vote_on(ballot, line))
+    )
+    expect answers.all(answer => answer == answers[0]) and screen.ends_with(answers[0])
+    expect screen.ends_with(
+      "You're only watching until this scene ends. Anything you handed in still counts.\n"
+    )
+
+    _ = send("Ann", "/done\n")
+    expect send("Cy", "/done\n").contains("SCORES: Bob 2, Ann 0, Cy 0\n")
+  })
+}
+
 test "each table's clock is its own, and chatter doesn't put it off" with scenarios {
   with_server(() => {
     for name in ["Ann", "Bob"] { _ = sit(name) }
