@@ -11,6 +11,8 @@ data Audience {
   entries: Map<Text, Text> = Map(),
   ballots: List<Map<Int, Text>> = [],  // each time that this scene's was shown to anyone
   votes: Map<Text, Int> = Map(),
+  watchers: Set<Text> = Set(),  // all who have sat down since this scene's writing began
+  is_writing_or_voting: Bool = false,
   scores: Map<Text, Int> = Map(),
   reveal_count: Int = 0,
 }
@@ -18,6 +20,13 @@ data Audience {
 // Ann never leaves, so she's told all that the table is.
 fn Audience.watch(edit self, typed: Str, messages: [Message]) {
   for Message { to, text } in messages {
+    if text.starts_with("Welcome") and @is_writing_or_voting { @watchers.add(to) }
+    if text.contains("\nWRITE:") { @is_writing_or_voting = true }
+    if text.starts_with("You're only watching") { expect @watchers.has(to) }
+    if text.starts_with("Your entry is") or text.starts_with("You voted for") {
+      expect not @watchers.has(to)
+    }
+
     if text.starts_with("Squawk!") { @lessons.push((to, typed)) }
     if text.starts_with("Your entry is") { @entries[to] = typed }
     if text.starts_with("You voted for") { @votes[to] = typed.to_int() else panic("not a vote") }
@@ -36,6 +45,8 @@ fn Audience.watch(edit self, typed: Str, messages: [Message]) {
       @entries.clear()
       @ballots.clear()
       @votes.clear()
+      @watchers.clear()
+      @is_writing_or_voting = false
     }
   }
 }
@@ -54,7 +65,7 @@ fn Audience.read_ballot(edit self, voter: Str, screen: Str) {
   for row in screen.lines()[2..] {
     (number, some(rest)) = row.trim().cut_text(". ") else panic("not a ballot's row")
     line = rest.trim_suffix("   (yours)")
-    expect (line != rest) == (@entries.get(voter) == line)
+    expect (line != rest) == (@entries.get(voter) == line and not @watchers.has(voter))
     ballot[number.to_int() else panic("not a line's number")] = line
   }
 

@@ -83,6 +83,19 @@ pub type Game {
   claim @phase is :writing(_) | :voting(_) or @has_no_watchers()
   claim every pub method except [join] { @keeps_watchers_of(old self) }
 
+  // Once the writing has begun, nobody comes into play until the scene ends. So whoever writes or
+  // votes has sat in that one seat since the teaching.
+  claim every pub method {
+    if (old self).is_contest_on() and @is_contest_on() {
+      every name: Text {
+        if @is_playing(name) { (old self).is_playing(name) }
+      }
+    }
+  }
+
+  // Nobody can change the entry or the vote of a player who has left, even from their seat.
+  claim every pub method { @keeps_handed_in(old self) }
+
 pub fn Game.new(settings: Settings, seed: i128) -> Game {
   claim result.is_settled()
 
@@ -148,6 +161,7 @@ fn Game.add_seat(edit self, name: Str) -> Size fails SeatRefusal {
 }
 
 pub fn Game.leave(edit self, name: Str, now: MonotonicTime) {
+  claim not @is_playing(name)
   claim if (old self).is_settled() and old @phase is not :lobby {
     if (old self).awaits_someone_but(name) {
       @stays_at(old self)

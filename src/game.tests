@@ -342,3 +342,32 @@ test "someone who sits down after the curtain can't read the last game's words" 
   _ = game.take_messages()
   expect game.reply_to("Di", "/words") == "The parrot doesn't know any words yet."
 }
+
+// Nan and Ann are held seats, and Di is a new one. The cheat may also stay where they are.
+fn Game.change_seats(edit self, name: Str) -> Text {
+  new_name = each("", "Nan", "Ann", "Di")
+  if new_name == "" { return name }
+  _ = @come_back(name, new_name)
+  new_name
+}
+
+test "with one connection, nobody can vote for their own entry, whatever names they give" {
+  var game = table_of(["Nan", "Bob", "Cy"]), mine = List<Text>()
+  _ = game.type_in("Bob", "/start\nmy horse is on fire\nthe soup is getting cold")
+  _ = game.come_back("Nan", "Ann")
+  var name = game.change_seats("Ann")
+  for player in [name, "Bob", "Cy"] { _ = game.type_in(player, "/done") }
+
+  for line in ["my soup is cold", "cold cold cold"] {
+    name = game.change_seats(name)
+    if game.reply_to(name, line).starts_with("Your entry is") { mine.push(line) }
+  }
+
+  _ = game.type_in("Bob", "the horse is cold")
+  _ = game.type_in("Cy", "/done")
+  name = game.change_seats(name)
+  :voting(ballot) = game.phase else panic("there's no vote")
+  for line in mine.filter(line => ballot.lines.has(parse_line(line))) {
+    expect not game.vote_for(name, line).starts_with("You voted for")
+  }
+}

@@ -201,3 +201,32 @@ test "before the reveal, nothing that Ann is sent depends on the others' secrets
     if scene == 0 { expect worlds.end_step().contains("TEACH:") }
   }
 }
+
+// In each world, Ann's seat hands in any of the lines and any vote, or passes, or does nothing.
+test "before the reveal, nothing tells whoever takes Ann's seat what it handed in" (seed: Int) {
+  leaves_while_writing = each(true, false)
+  var worlds = Worlds(seed), rng = random.stream(seed, 2)
+  worlds.teach(0, false)
+  lines = List.filled_by(1 + rng.below(others.size), _ => some_words(edit rng, 0))
+  now = worlds.now
+  if not leaves_while_writing { worlds.now += 60s }
+  later = worlds.now
+  for edit game in worlds.games {
+    for at, typed in deal(edit rng, lines) { game.act(others[at], parse_command(typed), now) }
+    game.act("Ann", parse_command(rng.choice(lines + ["/done", ""]) else ""), now)
+    if not leaves_while_writing {
+      game.tick(later)
+      game.act("Ann", parse_command(rng.choice(["1", "2", "3", "/done", ""]) else ""), later)
+    }
+
+    game.leave("Ann", later)
+    _ = game.take_messages()
+    _ = game.join("Ann")
+  }
+
+  _ = worlds.compare()
+  for line in lines { worlds.type_in("Ann", line, line) }
+  if leaves_while_writing { expect worlds.end_step().contains("VOTE:") }
+  for number in 0..9 { worlds.type_in("Ann", "{number}", "{number}") }
+  expect worlds.end_step().ends_with("THE REVEAL")
+}

@@ -4,7 +4,8 @@
 part of game
 
 // The games agree on all that the viewer may know, and on what the viewer has been sent. They may
-// differ in the lessons, in the others' entries and votes, and in their random numbers.
+// differ in the lessons, in the others' entries, in every vote, and in their random numbers. Unless
+// the viewer is playing, they may differ in the entry of the viewer's own seat too.
 spec fn Game.looks_like(self, other: Game, viewer: Text) -> Bool {
   @sent_to(viewer) == other.sent_to(viewer)
     and @settings == other.settings
@@ -19,7 +20,7 @@ spec fn Game.looks_like(self, other: Game, viewer: Text) -> Bool {
       :writing(_) => other.phase is :writing(_)
       :voting(ballot) => other.phase is :voting(twin)
         and ballot.lines == twin.lines
-        and ballot.entries.get(viewer) == twin.entries.get(viewer)
+        and if @is_playing(viewer) { ballot.entries.get(viewer) == twin.entries.get(viewer) }
     }
 }
 

@@ -8,7 +8,30 @@ spec fn Game.seat_named(self, typed: Str) -> Seat? {
 }
 
 spec fn Game.is_playing(self, name: Str) -> Bool {
-  any seat in @seats { seat.name == name and not seat.is_watching }
+  any seat in @seats { seat.name == name and seat.is_here and not seat.is_watching }
+}
+
+spec fn Game.is_contest_on(self) -> Bool { @phase is :writing(_) | :voting(_) }
+
+spec fn Game.entry_of(self, name: Str) -> Line? {
+  match @phase {
+    :writing(entries) => entries.by_author.get(name)
+    :voting(ballot) => ballot.entries.get(name)
+    :lobby | :teaching | :between_scenes => none
+  }
+}
+
+spec fn Game.vote_of(self, name: Str) -> Line? {
+  if @phase is :voting(ballot) { ballot.votes.get(name) } else { none }
+}
+
+spec fn Game.keeps_handed_in(self, before: Game) -> Bool {
+  if before.is_contest_on() and @is_contest_on() {
+    every name: Text {
+      before.is_playing(name)
+        or (@entry_of(name) == before.entry_of(name) and @vote_of(name) == before.vote_of(name))
+    }
+  }
 }
 
 // A seat's score, and the points that it would get if the vote ended now.
