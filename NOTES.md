@@ -4,29 +4,30 @@
 - **What is "a whole line"?** We take the strict reading. A parrot line never has a whole taught line inside it, even with more words around it. It also never equals a player's entry, or a line from any ballot of the same game.
 - **What is "the same punctuation"?** We give everyone none. Every line is cut down to lower-case words, so neither a comma nor a capital can give a player away. Two words are neighbors even if punctuation stood between them.
 - **Must a player's entry follow the parrot's pairs too?** No, only its words. Players see the word list but not each other's taught lines, so a pair that sounds wrong is what a sharp listener has to go on.
-- **Who is a player?** A name at a table. There are no accounts, so one person with two connections is two players, and anyone who knows the table can take an absent player's seat by giving that name, see its entry, and change its entry or its vote, even to a vote for their own line. One connection is enough for two seats: sit down as Nan, leave during teaching, write as Ann, and come back as Nan to vote for that entry. So rules 3 and 4 are about names, not people. We could make anyone who was away when the writing began watch that scene, but that would punish a dropped connection, and not stop two open ones. A code that's needed to get a seat back would stop the taking of seats, but lock out a player who closed their window without noting it.
 - **May a refusal give away a lesson?** An entry with a whole taught line inside it is refused, since the parrot never says one. That tells its author that a guess at someone's lesson was right, and there's no limit on guesses. A script tried 15,000 in a tenth of a second, and found both five-word lessons of a parrot that knew nine words. That helps a cheat spot the parrot. We keep it, since it says nothing of who taught or wrote what, and long lessons are far harder to guess. We could allow each player only a few such refusals in a scene, or accept those entries, which the parrot could never have said.
 
 ## Rules that must always hold
 1. Every two neighboring words in a parrot line were typed side by side at this table, earlier in this game.
 2. The parrot never repeats a whole line.
 3. My entry can use only words that the parrot knows, and nothing but its words tells others that it's mine before the reveal.
-4. Nobody votes for their own entry, and nobody's vote counts twice.
+4. With one connection at a time, nobody can vote for their own entry, whatever names they give. No player's vote counts twice.
 5. I get points for spotting the parrot and for each player I fool, and for nothing else.
 6. The reveal credits every parrot phrase to someone who really typed it.
 7. A player who goes quiet, leaves or stops reading can't hold up the table.
+8. If I leave during the writing or the vote, nobody can change my entry or my vote, or be shown them as mine before the reveal.
 
 ## Other rules that a player would notice
 - A name or a table is one word of up to 20 letters and digits that starts with a letter. Case doesn't tell two apart.
 - A typed line has at most 256 bytes. A longer one is refused, and before a player is seated it ends the connection. A line with bad UTF-8, or a control code other than a tab, is refused.
 - An apostrophe (' or ’) inside a word stays. A hyphen, like any other punctuation, splits words.
 - The word list is hidden while players are teaching, and empty once the game has ended.
-- An entry or a vote can be changed until its step ends, which is when everyone present is done or time is up. Those who aren't done are warned 20 seconds before.
+- Until they leave, a player can change their entry or their vote while its step lasts. A step ends when everyone who's present and not just watching is done, or time is up. Those who aren't done are warned 20 seconds before.
 - Players who write the same entry share one line on the ballot. None of them can vote for it, and each gets its full points.
 - The parrot adds up to two lines, or three if there are six or more different entries. If no taught lines cross, it says just part of one. It doesn't learn from entries.
 - A scene has no vote if nobody taught in it, nobody wrote an entry, or the parrot has nothing new to say.
 - If several lessons have a phrase, the earliest gets the credit.
-- A newcomer can join a game at any time, but only watches a scene whose teaching is over.
+- A player is a name at a table, with no account or code. Anyone can sit down at any time, but whoever does so during the writing or the vote only watches until that scene ends, whether the seat is new or held. The table doesn't wait for a watcher.
+- A watcher sees the word list and the ballot, with no line marked "(yours)". One who's back in a held seat gets the same notice whatever it handed in, even if they first took that seat as a watcher.
 - An absent player's seat and score are held until the game ends, and count toward the ten. A game ends early if fewer than two are present when a scene would begin.
 - Leaders who tie share the win. If nobody scored, the parrot wins.
 - A table and its game vanish when its last player leaves.

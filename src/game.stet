@@ -20,12 +20,16 @@ pub data Settings { scene_count: SceneCount, phase_time: Duration }
 pub data Message { to: Text, text: Text }
 pub type SeatRefusal = name_taken | table_full
 
+// Whoever sits down during the writing or the vote only watches until that scene ends. Nothing
+// shows who is behind a name, so that goes for a held seat as well as a new one.
+type Role = player | watcher_in_new_seat | watcher_in_held_seat
+
 data Seat {
   name: Text,
   score: Int = 0,
   is_here: Bool = false,
-  is_watching: Bool = false,  // This player came too late to write or vote in this scene.
-  is_done: Bool = false,      // The phase needn't wait for this player.
+  role: Role = :player,
+  is_done: Bool = false,  // The phase needn't wait for this player.
 }
 
 type Phase = lobby | teaching | writing(Entries) | voting(Ballot) | between_scenes
@@ -107,15 +111,20 @@ pub fn Game.is_deserted(self) -> Bool { @present().is_empty() }
 pub fn Game.take_messages(edit self) -> List<Message> { replace(edit @messages, []) }
 
 // Seats a player, and returns the name that the table knows them by. One who left during this game
-// gets their seat back, with its score, its entry and its vote.
+// gets their seat back, with its score. Its entry and its vote stand.
 pub fn Game.join(edit self, typed_name: Str) -> Text fails SeatRefusal {
   claim @stays_at(old self)
   claim identical(@phase, old @phase) and @seats.size >= old @seats.size
   claim every at, seat in @seats {
     if (old @seats).get(at) is some(was) {
-      seat == Seat { ..was, is_here: was.is_here or (succeeds and result == was.name) }
+      if succeeds and result == was.name {
+        role = if @is_contest_on() { Role.watcher_in_held_seat } else { Role.player }
+        seat == Seat { ..was, is_here: true, role }
+      } else {
+        seat == was
+      }
     } else {
-      seat.score == 0 and seat.is_watching == (@phase is :writing(_) | :voting(_))
+      seat.score == 0 and seat.role == if @is_contest_on() { :watcher_in_new_seat } else { :player }
     }
   }
 
@@ -138,11 +147,16 @@ pub fn Game.join(edit self, typed_name: Str) -> Text fails SeatRefusal {
     }
 
   key = unicode.name_key(typed_name)
-  at = @seats.find_where(seat => unicode.name_key(seat.name) == key) else @add_seat(typed_name)
+  held_at = @seats.find_where(seat => unicode.name_key(seat.name) == key)
+  at = held_at else @add_seat(typed_name)
   if @seats[at].is_here { fail SeatRefusal.name_taken }
   name = @seats[at].name
   @announce("{name} sits down.")
   @seats[at].is_here = true
+  if @phase is :writing(_) | :voting(_) {
+    @seats[at].role = if held_at is none { :watcher_in_new_seat } else { :watcher_in_held_seat }
+  }
+
   @tell(name, "\n{screens.help()}\n")
   @tell(name, "Welcome, {name}! At the table: {@present().join(", ")}.")
   if @phase is not :lobby { @tell(name, @scene_heading()) }
@@ -150,18 +164,16 @@ pub fn Game.join(edit self, typed_name: Str) -> Text fails SeatRefusal {
   name
 }
 
-// A newcomer watches a scene whose entries are already open. Otherwise an author could come back
-// under a new name and vote for their own entry. It doesn't stop one who already has two seats.
 fn Game.add_seat(edit self, name: Str) -> Size fails SeatRefusal {
   proved require every seat in @seats { seat.name != name }
 
   if @seats.size >= max_players { fail SeatRefusal.table_full }
-  @seats.push(Seat { name, is_watching: @phase is :writing(_) | :voting(_) })
+  @seats.push(Seat { name })
   @seats.size - 1
 }
 
 pub fn Game.leave(edit self, name: Str, now: MonotonicTime) {
-  claim not @is_playing(name)
+  claim if @is_contest_on() { not @is_playing(name) }
   claim if (old self).is_settled() and old @phase is not :lobby {
     if (old self).awaits_someone_but(name) {
       @stays_at(old self)
@@ -356,7 +368,7 @@ fn Game.show_words(edit self, name: Str) {
 fn Game.hear(edit self, name: Str, typed: Str) {
   claim @keeps_command_private(old self, name)
 
-  if @seat(name).is_watching { return @prompt(name) }
+  if not @seat(name).is_playing() { return @prompt(name) }
   match @phase {
     :lobby | :between_scenes => @prompt(name)
     :teaching => @teach(name, typed)
@@ -471,7 +483,9 @@ fn Game.finish(edit self, name: Str) {
   if not waiting.is_empty() { @announce(screens.done_notice(name, waiting)) }
 }
 
-fn Seat.is_awaited(self) -> Bool { @is_here and not @is_watching and not @is_done }
+fn Seat.is_playing(self) -> Bool { @is_here and @role is :player }
+
+fn Seat.is_awaited(self) -> Bool { @is_playing() and not @is_done }
 
 fn Game.awaited(self) -> List<Text> {
   claim result.is_empty() == not @awaits_someone()
@@ -482,6 +496,7 @@ fn Game.awaited(self) -> List<Text> {
 // Ends each phase that has nobody left to wait for, and starts the clock on a new one.
 fn Game.advance(edit self, now: MonotonicTime) {
   claim @keeps_earnings_of(old self) and @keeps_watchers_of(old self)
+  claim @keeps_contest_of(old self)
   claim @phase is :lobby or @parrot.lessons == old @parrot.lessons
   claim @phase is :lobby or every line in (old self).staged() { @staged().has(line) }
   claim if @phase is :writing(_) | :voting(_) { old @phase is not :between_scenes }
@@ -506,6 +521,7 @@ fn Game.advance(edit self, now: MonotonicTime) {
         and @steps_left() < (old self).steps_left()
         and @timer is none)
     invariant @keeps_watchers_of(old self)
+    invariant @keeps_contest_of(old self)
     invariant if @phase is :teaching { identical(self, old self) or @awaits_someone() }
     invariant if @phase is :writing(_) | :voting(_) { old @phase is not :between_scenes }
     decreases @steps_left()
@@ -521,6 +537,7 @@ fn Game.advance(edit self, now: MonotonicTime) {
 
 fn Game.end_phase(edit self) {
   claim @keeps_earnings_of(old self) and @keeps_watchers_of(old self)
+  claim @keeps_contest_of(old self)
   claim if @phase is :teaching { @awaits_someone() }
   claim if @phase is :writing(_) { old @phase is :teaching }
   claim @phase is :lobby or @names() == (old self).names()
@@ -602,7 +619,7 @@ fn Game.close_scene(edit self, outcome: Str) {
   claim @phase is :lobby or @names() == (old self).names()
   claim @keeps_scores_of(old self)
 
-  for edit seat in @seats { seat.is_watching = false }
+  for edit seat in @seats { seat.role = :player }
   @announce("\n{outcome}")
   if @scene_number >= @program.size { return @end_game() }
   @announce(screens.scores(@standings()))
@@ -657,11 +674,13 @@ fn Game.prompt(edit self, name: Str) {
 }
 
 fn Game.status(self, name: Str) -> Text? {
-  if @seat(name).is_watching {
-    return "You're only watching this scene, since it began without you."
+  match @seat(name).role {
+    :watcher_in_new_seat => "You're only watching this scene, since it began without you."
+    :watcher_in_held_seat =>
+      "You're only watching until this scene ends. Anything you handed in still counts."
+    :player if @seat(name).is_done => "You're done. Waiting for {@awaited().join(", ")}."
+    :player => none
   }
-
-  if @seat(name).is_done { "You're done. Waiting for {@awaited().join(", ")}." } else { none }
 }
 
 fn Game.request(self, name: Str) -> Text {
@@ -669,7 +688,10 @@ fn Game.request(self, name: Str) -> Text {
     :lobby => "When everyone is here, type /start."
     :teaching => screens.teaching_prompt(@scene(), @lessons_left(name))
     :writing(_) => screens.writing_prompt(@parrot.vocabulary())
-    :voting(ballot) => screens.voting_prompt(ballot.lines, ballot.entries.get(name))
+    :voting(ballot) => {
+      own_entry = if @seat(name).is_playing() { ballot.entries.get(name) } else { none }
+      screens.voting_prompt(ballot.lines, own_entry)
+    }
     :between_scenes => "Press Enter when you're ready for the next scene."
   }
 }

@@ -195,14 +195,14 @@ test "the lobby has no clock" {
   expect not table_of(["Ann", "Bob"]).is_due(MonotonicTime.distant_future())
 }
 
-test "a player who comes back keeps their entry and score, and still can't vote for it" {
+test "a player who comes back keeps their entry and score, but only watches the vote" {
   var game = ready_to_vote()
   game.leave("Ann", Clock.monotonic())
   _ = game.vote_for("Bob", "my soup is cold")
   expect game.join("ANN") == "Ann"
-  expect seen_by("Ann", game.take_messages()).contains("my soup is cold   (yours)")
-  expect game.vote_for("Ann", "my soup is cold").contains("can't vote for your own")
-  expect game.all_pass().contains("SCORES: Ann 3")
+  expect seen_by("Ann", game.take_messages()).contains(". my soup is cold\n")
+  expect game.vote_for("Ann", "my soup is cold").ends_with(back_notice)
+  expect game.reply_to("Cy", "/done").contains("SCORES: Ann 3")
 }
 
 test "an author can't come back under a new name to vote, but plays from the next scene" {
@@ -249,7 +249,7 @@ test "whoever takes a seat during the writing can't replace its entry, and plays
   expect game.reply_to("Bob", "my cake is soup").starts_with("Your entry is")
   _ = game.all_pass()
   expect game.reply_to("Bob", "").contains("my cake is soup   (yours)")
-  expect game.vote_for("Bob", "this cake is a").starts_with("You voted for")
+  expect game.vote_for("Bob", "this cake is on fire").starts_with("You voted for")
   expect game.all_pass().contains("SCORES: Bob 5, Ann 0, Cy 0")
 }
 
@@ -285,6 +285,11 @@ test "a player who comes back between scenes plays the next one" {
   expect game.come_back("Bob", "Bob").ends_with("ready for the next scene.")
   _ = game.all_pass()
   expect game.reply_to("Bob", "this cake is a lie").starts_with("Squawk!")
+}
+
+test "/help warns of what coming back costs" {
+  var game = table_of(["Ann"])
+  expect game.reply_to("Ann", "/help").contains("the writing or the vote means watching the rest")
 }
 
 test "a newcomer is told why they're watching, and is back in a held seat if they return" {

@@ -15,6 +15,8 @@ pub fn help() -> Text {
       WRITE  Using only its words, write a new line that could pass as the bird's.
       VOTE   Pick a line that you think really is the parrot's.
     You get {points_for_spotting} points for spotting the parrot, and {points_for_fooling} for each player you fool.
+    If you drop out of a game, your seat is held. But coming back during
+    the writing or the vote means watching the rest of that scene.
       /start   begin a game           /done    pass, or move on
       /words   the parrot's words     /help    these rules
       /quit    leave                  Enter    what do I do now?

@@ -12,6 +12,9 @@ data Worlds {
   rng: Rng,
   now: MonotonicTime,
   hides_ballot: Bool = false,  // Other lessons make another ballot, which Ann does get to see.
+
+  // So does a draft that stands because its author dropped out, so these players stay seated.
+  yet_to_write: Set<Text> = Set(),
 }
 
 fn Worlds.new(seed: Int) -> Worlds {
@@ -61,7 +64,7 @@ fn Worlds.type_in(edit self, name: Str, first: Str, second: Str) {
 fn Worlds.fidget(edit self) {
   name = if @rng.chance(0.5) { "Ann" } else { others[@rng.below(others.size)] }
   typed = ["", "/words", "/help", "/start", "/what", "/done", "99", "goat goat goat"][@rng.below(8)]
-  drops_out = @rng.chance(0.2)
+  drops_out = @rng.chance(0.2) and not @yet_to_write.has(name)
   for edit game in @games {
     if drops_out {
       game.leave(name, @now)
@@ -139,6 +142,7 @@ fn Worlds.write(edit self, scene: Int, is_secret: Bool) {
   lines = List.filled_by(1 + @rng.below(others.size), _ => some_words(edit @rng, scene))
   first = deal(edit @rng, lines)
   second = if is_secret { deal(edit @rng, lines) } else { copy first }
+  @yet_to_write = Set.of(others)
   for at, name in others {
     drafts = [first[at], second[at]].map(last => if last == "/done" {
       copy last
@@ -151,7 +155,11 @@ fn Worlds.write(edit self, scene: Int, is_secret: Bool) {
 
   anns = if @rng.chance(0.5) { copy lines[0] } else { some_words(edit @rng, scene) }
   @type_in("Ann", anns, anns)
-  for at, name in others { @type_in(name, first[at], second[at]) }
+  for at, name in others {
+    @yet_to_write.swap_remove(name)
+    @type_in(name, first[at], second[at])
+  }
+
   expect @end_step().contains("VOTE:")
 }
 

@@ -186,6 +186,8 @@ pub fn joining_keeps_secrets(
   prove first == second
   prove a.seats == b.seats
   prove if first is :refused(_) { a.messages == b.messages }
+  prove if first is :seated(who) and a.is_contest_on() { not a.is_playing(who) }
+  prove if first is :seated(who) and who == viewer { a.request(who) == b.request(who) }
   prove if first is :seated(who) and who == viewer { a.messages == b.messages }
   prove a.sent_to(viewer) == b.sent_to(viewer)
   proof_only(first == second and a.looks_like(b, viewer))

@@ -8,7 +8,7 @@ spec fn Game.seat_named(self, typed: Str) -> Seat? {
 }
 
 spec fn Game.is_playing(self, name: Str) -> Bool {
-  any seat in @seats { seat.name == name and seat.is_here and not seat.is_watching }
+  any seat in @seats { seat.name == name and seat.is_here and seat.role is :player }
 }
 
 spec fn Game.is_contest_on(self) -> Bool { @phase is :writing(_) | :voting(_) }
@@ -23,6 +23,17 @@ spec fn Game.entry_of(self, name: Str) -> Line? {
 
 spec fn Game.vote_of(self, name: Str) -> Line? {
   if @phase is :voting(ballot) { ballot.votes.get(name) } else { none }
+}
+
+// Until the scene ends, the same people are playing, with the same entries and votes.
+spec fn Game.keeps_contest_of(self, before: Game) -> Bool {
+  if @is_contest_on() {
+    every name: Text {
+      @is_playing(name) == before.is_playing(name)
+        and @entry_of(name) == before.entry_of(name)
+        and @vote_of(name) == before.vote_of(name)
+    }
+  }
 }
 
 spec fn Game.keeps_handed_in(self, before: Game) -> Bool {
@@ -48,13 +59,13 @@ spec fn Game.keeps_earnings_of(self, before: Game) -> Bool {
 }
 
 spec fn Game.has_no_watchers(self) -> Bool {
-  every seat in @seats { not seat.is_watching }
+  every seat in @seats { seat.role is :player }
 }
 
 spec fn Game.keeps_watchers_of(self, before: Game) -> Bool {
   if @phase is :writing(_) | :voting(_) {
     @seats.size == before.seats.size
-      and every at, seat in @seats { seat.is_watching == before.seats[at].is_watching }
+      and every at, seat in @seats { seat.role == before.seats[at].role }
   }
 }
 
@@ -76,12 +87,12 @@ spec fn Game.staged(self) -> [Line] {
 }
 
 spec fn Game.awaits_someone(self) -> Bool {
-  any seat in @seats { seat.is_here and not seat.is_watching and not seat.is_done }
+  any seat in @seats { seat.is_here and seat.role is :player and not seat.is_done }
 }
 
 spec fn Game.awaits_someone_but(self, name: Str) -> Bool {
   any seat in @seats {
-    seat.name != name and seat.is_here and not seat.is_watching and not seat.is_done
+    seat.name != name and seat.is_here and seat.role is :player and not seat.is_done
   }
 }
 
@@ -119,7 +130,7 @@ spec fn Game.moves_on_from(self, before: Game, now: MonotonicTime) -> Bool {
 
 spec fn finished(seats: [Seat], name: Str) -> [Seat] {
   opaque
-  seats.map(seat => if seat.name == name and seat.is_here and not seat.is_watching {
+  seats.map(seat => if seat.name == name and seat.is_here and seat.role is :player {
     Seat { ..seat, is_done: true }
   } else {
     seat
