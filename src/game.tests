@@ -60,6 +60,20 @@ test "an entry is held to the parrot's words and punctuation, and the others don
   expect seen_by("Bob", game.type_in("Ann", "my horse is soup")) == ""
 }
 
+test "lessons and entries have the same words, whichever keyboard they're typed on" {
+  var game = table_of(["Ann", "Bob"])
+  _ = game.type_in("Ann", "/start")
+  expect game.reply_to("Ann", "I don´t like ‘wet’ soup")
+    == "Squawk! \"i don't like wet soup\" (1 of 3)"
+  expect game.reply_to("Bob", "we donʼt want `dry` toast")
+    == "Squawk! \"we don't want dry toast\" (1 of 3)"
+  _ = game.type_in("Ann", "/done")
+  expect game.reply_to("Bob", "/done")
+    .contains("words:\n  don't  dry  i  like  soup  toast  want  we  wet\nWRITE")
+  expect game.reply_to("Ann", "We don‘t like toast")
+    .starts_with("Your entry is \"we don't like toast\".")
+}
+
 fn ready_to_vote(scene_count: SceneCount = 2) -> Game {
   var game = ready_to_write(scene_count)
   _ = game.type_in("Ann", "my soup is cold")
