@@ -27,6 +27,43 @@ test "no capital, in any script, makes a word differ from its lower case" {
   expect capitals.filter(c => tidy(unicode.nfd("{c}a")) != tidy("{c}a")) == []
 }
 
+table Apostrophe | text: Str {
+  plain          | "'"
+  right_quote    | "\u{2019}"
+  left_quote     | "\u{2018}"
+  acute_accent   | "\u{b4}"
+  backtick       | "\u{60}"
+  modifier       | "\u{2bc}"
+}
+
+// What can stand beside an apostrophe. How a Σ is lowered depends on its neighbors.
+table Filler | text: Str {
+  empty      | ""
+  letter     | "a"
+  sigma      | "AΣ"
+  digit      | "7"
+  space      | " "
+  accent     | "\u{301}"
+  invisible  | "\u{200b}"
+}
+
+test "a word is the same word, whichever apostrophes it has" (parts: List<(Apostrophe, Filler)>) {
+  start = each("", "O")
+  mixed = parts.map(((mark, filler)) => "{mark.text}{filler.text}").join("")
+  plain = parts.map(((_, filler)) => "'{filler.text}").join("")
+  expect tidy("{start}{mixed}") == tidy("{start}{plain}")
+}
+
+// Unicode has a second code for ´ and for `, among its Greek accents.
+test "a character is an apostrophe just if it's one of those, however it's encoded" {
+  marks = Apostrophe.all.map(mark => Text(mark.text))
+  misjudged = List
+    .filled_by(0x1_0000, code => u32(code))
+    .filter_map(code => Char.of(code))
+    .filter(c => (tidy("a{c}b") == "a'b") != marks.has(unicode.nfc("{c}")))
+  expect misjudged == []
+}
+
 test "a run is made of whole, neighboring words" {
   line = parse_line("the cat sat down")
   expect has_run(line, parse_line(each("the cat", "sat down", "the cat sat down")))
