@@ -15,11 +15,12 @@
 6. The reveal credits every parrot phrase to someone who really typed it.
 7. A player who goes quiet, leaves or stops reading can't hold up the table.
 8. If I leave during the writing or the vote, nobody can change my entry or my vote, or be shown them as mine before the reveal.
+9. A word is the same word, whichever apostrophe I type in it.
 
 ## Other rules that a player would notice
 - A name or a table is one word of up to 20 letters and digits that starts with a letter. Case doesn't tell two apart.
 - A typed line has at most 256 bytes. A longer one is refused, and before a player is seated it ends the connection. A line with bad UTF-8, or a control code other than a tab, is refused.
-- An apostrophe (' or ’) inside a word stays. A hyphen, like any other punctuation, splits words.
+- In lessons and entries, ', ’, ‘, ´, ʼ and the backtick are all apostrophes, as are U+1FFD and U+1FEF, which are Unicode's other codes for ´ and the backtick. One inside a word stays, and is shown as '. A hyphen, like any other punctuation, splits words.
 - The word list is hidden while players are teaching, and empty once the game has ended.
 - Until they leave, a player can change their entry or their vote while its step lasts. A step ends when everyone who's present and not just watching is done, or time is up. Those who aren't done are warned 20 seconds before.
 - Players who write the same entry share one line on the ballot. None of them can vote for it, and each gets its full points.

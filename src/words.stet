@@ -10,15 +10,21 @@ pub Word is Ordered
 
 pub type Line = List<Word>
 
+// What some keyboards type in place of '. The last is U+02BC, which Unicode counts as a letter.
+const other_apostrophes: List<Text> = ["’", "‘", "´", "`", "ʼ"]
+
 // Anything that can't be part of a word, such as a hyphen or an emoji, separates words.
 pub fn parse_line(typed: Str) -> Line {
   var visible = ""
-  for c in typed.replace("’", "'").chars {
+  for c in typed.chars {
     if not unicode.is_default_ignorable(c) { visible.push_char(c) }
   }
 
+  var composed = unicode.nfc(visible)
+  for mark in other_apostrophes { composed = composed.replace(mark, "'") }
+
   // `lower` would leave the dot of a capital İ behind, as an accent on the i.
-  plain = unicode.nfc(unicode.lower(unicode.nfc(visible).replace("İ", "i")))
+  plain = unicode.nfc(unicode.lower(composed.replace("İ", "i")))
   var line = List<Word>()
   for run in unicode.split_where(plain, c => c != '\'' and not is_word_character(c)) {
     for piece in run.split_text("''") {
