@@ -46,6 +46,21 @@ test "a bad name is asked for again, and a name is free once its player has gone
   })
 }
 
+fn leaves_by(connection: Str, typed: Str) -> Bool {
+  reply = write_bytes(connection, typed, 1s)
+  reply.bytes() == "Goodbye!\n".bytes and reply.is_closed()
+}
+
+test "/quit leaves at either opening question, but quit is a name" with scenarios {
+  with_server(() => {
+    _ = receive("first")
+    expect leaves_by("first", "/quit\n")
+    expect send("second", "Ann\n").contains("Which table?")
+    expect leaves_by("second", "/QUIT\n")
+    expect send("third", "quit\n").contains("Which table?")
+  })
+}
+
 test "a table seats ten" with scenarios {
   with_server(() => {
     for i in 0..10 { expect sit("p{i}").contains("Welcome") }
