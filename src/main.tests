@@ -61,6 +61,23 @@ test "/quit leaves at either opening question, but quit is a name" with scenario
   })
 }
 
+// These lines take Ann through each question and refusal, and then each phase of a scene.
+test "/quit leaves wherever a player is, however it's typed" with scenarios {
+  lines = ["?", "Bob", "?", "globe", "Ann", "globe", "/start", "a b c d\n/done", "c b a", "/done"]
+  count = each(0..lines.size + 1)
+  with_server(() => {
+    _ = sit("Bob")
+    _ = receive("Ann")
+    for line in lines[..count] {
+      _ = send("Bob", "/done\n")
+      _ = send("Ann", "{line}\n")
+    }
+
+    expect leaves_by("Ann", each("/quit\n", "/QUIT\r\n", " /Quit\t\u{a0}\n", "/quit\nCy\nglobe\n"))
+    expect not receive("Bob").contains("Cy sits down")
+  })
+}
+
 test "a table seats ten" with scenarios {
   with_server(() => {
     for i in 0..10 { expect sit("p{i}").contains("Welcome") }
