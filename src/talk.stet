@@ -11,6 +11,7 @@ import ./names { max_name_length, parse_name }
 import ./theater { Guest, Shared }
 
 const max_line_size = 256
+const farewell = "Goodbye!\n"
 
 pub const options: listener.Options = listener.Options {
   idle_timeout: 5m,  // This only applies until the player is seated.
@@ -29,7 +30,7 @@ fn leave(guest: Guest) {
 pub fn handle_connection(edit connection: Connection) {
   watch_for_outages(connection.socket)
   connection.send("WHO TAUGHT THE PARROT\n")
-  presence = take_seat(edit connection)
+  presence = take_seat(edit connection) else return connection.send(farewell)
   guest = presence.guest
   connection.idle_timeout = forever  // Friends can be late.
   loop {
@@ -38,10 +39,12 @@ pub fn handle_connection(edit connection: Connection) {
     if outbox.is_last { return }
 
     typed = next_line(edit connection, guest) else continue
-    if typed.lower_ascii() == "/quit" { return connection.send("Goodbye!\n") }
+    if is_quit(typed) { return connection.send(farewell) }
     shared_state.change(Shared, (theater, tx) => theater.act(edit tx, guest, parse_command(typed)))
   }
 }
+
+fn is_quit(typed: Str) -> Bool { unicode.trim(typed).lower_ascii() == "/quit" }
 
 // A player whose network vanishes keeps their name, and is waited for, until the connection ends.
 // So end it once text or a probe has gone unacknowledged for a minute. A socket that lacks these
@@ -52,12 +55,12 @@ fn watch_for_outages(socket: net.Conn) {
   _ = Sockets.set_option(socket, :keepalive_interval, :time(10s))
 }
 
-fn take_seat(edit connection: Connection) -> Presence {
+// This and `ask_name` return none if the player quits.
+fn take_seat(edit connection: Connection) -> Presence? {
   loop {
-    name = ask_name(edit connection, "What's your name?")
-    table_name = unicode.name_key(
-      ask_name(edit connection, "Which table? Make up a word, or type the one your friends chose.")
-    )
+    name = try ask_name(edit connection, "What's your name?")
+    question = "Which table? Make up a word, or type the one your friends chose."
+    table_name = unicode.name_key(try ask_name(edit connection, question))
     guest = shared_state.change(
       Shared,
       (theater, tx) => theater.join(edit tx, table_name, name),
@@ -74,12 +77,13 @@ fn take_seat(edit connection: Connection) -> Presence {
   }
 }
 
-fn ask_name(edit connection: Connection, question: Str) -> Text {
+fn ask_name(edit connection: Connection, question: Str) -> Text? {
   connection.send("{question}\n")
   loop {
     connection.mark_idle()
-    line = connection.read_line(max_line_size)
-    if parse_name(line.utf8_lossy()) is some(name) { return name }
+    typed = connection.read_line(max_line_size).utf8_lossy()
+    if is_quit(typed) { return none }
+    if parse_name(typed) is some(name) { return name }
     connection.send(
       "Please type one word of up to {max_name_length} letters and digits, starting with a letter.\n"
     )
