@@ -1,5 +1,4 @@
-// Plays the largest game that the limits allow against the built server, over real sockets: ten
-// players and nine scenes, with lines of twelve long words. A few hundred other tables are open.
+// Takes the built server to its limits, over real sockets.
 import exec
 import net
 import settings
@@ -65,14 +64,19 @@ fn play_scene(edit players: [Player], scene: Int) {
   }
 }
 
-fn main() {
+fn start_server(port: net.Port, variables: List<exec.EnvVar> = []) -> exec.Child {
   program = Env.get("PROGRAM") else panic("PROGRAM isn't set")
-  port = settings.port("PORT") else panic("PORT isn't set")
   command = exec.any_program(program, ["--listen", "127.0.0.1:{port}", "--scenes", "{scene_count}"])
-  :started(server) = exec.start(command, exec.Start { output: :pipe, error: :inherit })
-    else panic("the server didn't start")
+  options = exec.Start { output: :pipe, error: :inherit, settings: variables }
+  :started(server) = exec.start(command, options) else panic("the server didn't start")
   if Exec.stream(server, :output)?.next() is none { panic("the server didn't start") }
+  server
+}
 
+// Ten players go through nine scenes, with lines of twelve long words. A few hundred other tables
+// are open.
+fn play_the_largest_game(port: net.Port) {
+  server = start_server(port)
   var others = List<Player>(), players = List<Player>()
   for number in 0..200 { others.push(sit(port, "Ann", "table{number}")) }
   for seat in 0..player_count { players.push(sit(port, "player{seat}", "globe")) }
@@ -90,4 +94,35 @@ fn main() {
   for edit other in others {
     if other.read_past("The theater is closing.").contains("SCENE") { panic("a table overheard") }
   }
+}
+
+// A listener gives its connections half of the memory limit, and each of ours asks for 512 KiB.
+// This can't be a scene in src/main.tests, whose server has no memory limit.
+fn overfill_the_theater(port: net.Port) {
+  server = start_server(port, [exec.EnvVar { name: "STET_MEMORY", value: "64M" }])
+  var players = List<Player>()
+  for number in 0..64 {
+    players.push(sit(port, "player{number}", "table{number / 2}"))
+  }
+
+  late = net.connect("127.0.0.1", port)
+  var told = List<u8>()
+  while late.next() is some(bytes) {
+    told.extend(bytes)
+    if told.contains("your name?") { panic("the theater wasn't full") }
+  }
+
+  if told != "The theater is full. Please try again later.\n".bytes {
+    panic("a full theater said \"{told.utf8_lossy()}\"")
+  }
+
+  for player in players { player.type_in("/start\nmy horse is on fire\n/done") }
+  for edit player in players { _ = player.read_past("WRITE:") }
+  _ = exec.stop(server, :term, 10s)
+}
+
+fn main() {
+  port = settings.port("PORT") else panic("PORT isn't set")
+  play_the_largest_game(port)
+  overfill_the_theater(port + 1)
 }
