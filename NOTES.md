@@ -1,10 +1,7 @@
 # Notes
 
 ## Open questions about the spec
-- **What is "a whole line"?** We take the strict reading. A parrot line never has a whole taught line inside it, even with more words around it. It also never equals a player's entry, or a line from any ballot of the same game.
-- **What is "the same punctuation"?** We give everyone none. Every line is cut down to lower-case words, so neither a comma nor a capital can give a player away. Two words are neighbors even if punctuation stood between them.
-- **Must a player's entry follow the parrot's pairs too?** No, only its words. Players see the word list but not each other's taught lines, so a pair that sounds wrong is what a sharp listener has to go on.
-- **May a refusal give away a lesson?** An entry with a whole taught line inside it is refused, since the parrot never says one. That tells its author that a guess at someone's lesson was right, and there's no limit on guesses. A script tried 15,000 in a tenth of a second, and found both five-word lessons of a parrot that knew nine words. That helps a cheat spot the parrot. We keep it, since it says nothing of who taught or wrote what, and long lessons are far harder to guess. We could allow each player only a few such refusals in a scene, or accept those entries, which the parrot could never have said.
+None.
 
 ## Rules that must always hold
 1. Every two neighboring words in a parrot line were typed side by side at this table, earlier in this game.
@@ -20,7 +17,11 @@
 ## Other rules that a player would notice
 - A name or a table is one word of up to 20 letters and digits that starts with a letter. Case doesn't tell two apart.
 - A typed line has at most 256 bytes. A longer one is refused, and before a player is seated it ends the connection. A line with bad UTF-8, or a control code other than a tab, is refused.
+- Nobody has punctuation. Every line is cut down to lower-case words, and two words are neighbors even if punctuation stood between them. A capital I always becomes i, as does İ.
 - In lessons and entries, ', ’, ‘, ´, ʼ and the backtick are all apostrophes, as are U+1FFD and U+1FEF, which are Unicode's other codes for ´ and the backtick. One inside a word stays, and is shown as '. A hyphen, like any other punctuation, splits words.
+- "A whole line" is read strictly. A parrot line never has a whole taught line inside it, even with more words around it. It also never equals a player's entry, or a line from any ballot of the same game.
+- An entry needs only the parrot's words, and not its pairs.
+- An entry with a whole taught line inside it is refused, with no cap on tries, though that confirms a guess at a lesson.
 - The word list is hidden while players are teaching, and empty once the game has ended.
 - Until they leave, a player can change their entry or their vote while its step lasts. A step ends when everyone who's present and not just watching is done, or time is up. Those who aren't done are warned 20 seconds before.
 - Players who write the same entry share one line on the ballot. None of them can vote for it, and each gets its full points.
@@ -32,4 +33,5 @@
 - An absent player's seat and score are held until the game ends, and count toward the ten. A game ends early if fewer than two are present when a scene would begin.
 - Leaders who tie share the win. If nobody scored, the parrot wins.
 - A table and its game vanish when its last player leaves.
-- A connection is closed if it's silent for 5 minutes before it's seated, or stops reading what it's sent. One whose network fails is closed after a minute or two.
+- Someone who connects when the server has no room left is told that the theater is full, and is disconnected.
+- A connection is closed if it's silent for 5 minutes before it's seated, or stops reading what it's sent. An outage of over a minute may end it, and a lasting one does within two.
