@@ -13,6 +13,9 @@ None.
 7. A player who goes quiet, leaves or stops reading can't hold up the table.
 8. If I leave during the writing or the vote, nobody can change my entry or my vote, or be shown them as mine before the reveal.
 9. A word is the same word, whichever apostrophe I type in it.
+10. No scrap has a whole taught line inside it, and in one game I overhear at most one scrap of any line.
+11. Every scrap that I overhear was really taught, word for word, by another player in this scene.
+12. Before the reveal, nobody else is told which scraps I got. Apart from my own scraps, the others' lessons, entries and votes stay secret from me.
 
 ## Other rules that a player would notice
 - A name or a table is one word of up to 20 letters and digits that starts with a letter. Case doesn't tell two apart.
@@ -23,13 +26,20 @@ None.
 - An entry needs only the parrot's words, and not its pairs.
 - An entry with a whole taught line inside it is refused, with no cap on tries, though that confirms a guess at a lesson.
 - The word list is hidden while players are teaching, and empty once the game has ended.
+- Scraps are drawn once, as the writing begins, for each player who's present, even one who taught nothing. They come from this scene's lessons, even those of a teacher who has left.
+- Each of a player's scraps is drawn in turn: any line that can still give one, all equally likely however often they were taught, and then either end that's allowed. They're shown in that order. A player gets fewer only when no further scrap is allowed beside those already drawn.
+- A line gives a name at most one scrap in a game, whoever teaches it again, and none if that name has taught it in this game. A scrap counts only against the line that it was drawn from, even if another line starts or ends the same way.
+- An end of a line isn't used if it has a whole line inside it that has been taught so far in this game, or if it has the same words, in the same order, as another of the player's scraps in this scene. The other end may still be used.
+- Scraps are shown only during the writing, after the word list, and Enter and /words repeat them. With none, there's no heading.
+- Under an entry, the reveal lists each of its author's scraps from this scene that's whole inside it, even if the author has left. They go author by author, and then by where they first begin in the entry, the shorter first on a tie. Each names the line that it was drawn from, and whoever first taught that line in this scene.
+- With `--scraps 0`, no screen mentions scraps, and the TEACH line says "Only the parrot hears." Otherwise it says "Bits may be overheard."
 - Until they leave, a player can change their entry or their vote while its step lasts. A step ends when everyone who's present and not just watching is done, or time is up. Those who aren't done are warned 20 seconds before.
 - Players who write the same entry share one line on the ballot. None of them can vote for it, and each gets its full points.
 - The parrot adds up to two lines, or three if there are six or more different entries. If no taught lines cross, it says just part of one. It doesn't learn from entries.
 - A scene has no vote if nobody taught in it, nobody wrote an entry, or the parrot has nothing new to say.
-- If several lessons have a phrase, the earliest gets the credit.
+- If several lessons have a phrase of the parrot's, the earliest gets the credit.
 - A player is a name at a table, with no account or code. Anyone can sit down at any time, but whoever does so during the writing or the vote only watches until that scene ends, whether the seat is new or held. The table doesn't wait for a watcher.
-- A watcher sees the word list and the ballot, with no line marked "(yours)". One who's back in a held seat gets the same notice whatever it handed in, even if they first took that seat as a watcher.
+- A watcher sees the word list and the ballot, with no scraps and no line marked "(yours)". One who's back in a held seat gets the same notice whatever it handed in, even if they first took that seat as a watcher.
 - An absent player's seat and score are held until the game ends, and count toward the ten. A game ends early if fewer than two are present when a scene would begin.
 - Leaders who tie share the win. If nobody scored, the parrot wins.
 - A table and its game vanish when its last player leaves.
