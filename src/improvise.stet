@@ -19,7 +19,7 @@ pub fn improvise(
   claim every line in result { 3 <= line.size <= 12 and parrot.knows_every_word(line) }
   claim every line in result { result.count(other => other == line) == 1 }
 
-  attempts = (walks(parrot.lessons, prompts, edit rng) + scraps(parrot.lessons, prompts)).filter(
+  attempts = (walks(parrot.lessons, prompts, edit rng) + pieces(parrot.lessons, prompts)).filter(
     line => parrot.objection(line) is none and not entries.has(line)
   )
   flaws = attempts.map(line => awkwardness(parrot, prompts, line))
@@ -78,7 +78,7 @@ fn walks(lessons: [Lesson], prompts: [Lesson], edit rng: Rng) -> List<Line> {
 
 // The shortest pieces of the prompts. They're dull, but they leave the parrot something to say when
 // no lessons cross, however its walks fall.
-fn scraps(lessons: [Lesson], prompts: [Lesson]) -> List<Line> {
+fn pieces(lessons: [Lesson], prompts: [Lesson]) -> List<Line> {
   claim every line in result { every_pair_was_typed(lessons, line) }
 
   var lines = List<Line>()
