@@ -155,7 +155,7 @@ fn babble(edit rng: Rng, word_count: Int) -> Text {
 test "every reveal keeps the rules, however the players behave" {
   var rng = random.new(each(0..10)), now = Clock.monotonic()
   word_count = each(2, 5, 20)
-  var game = Game(Settings { scene_count: 3, phase_time: 60s }, rng.next())
+  var game = Game(Settings { scene_count: 3, phase_time: 60s, scrap_count: 0 }, rng.next())
   var audience = Audience {}, present = Set<Text>()
   names: List<Text> = ["Ann", "Bob", "Cy", "Di"]
   for _ in 0..1500 {

@@ -7,6 +7,7 @@ import ./ballot { Ballot, Entries }
 import ./commands { Command }
 import ./parrot { Lesson, Parrot }
 import ./scenes { Scene }
+import ./scraps { Overheard, Scrap, ScrapCount }
 import ./screens { Standing, lessons_per_scene }
 import ./words { Line, parse_line, show_line }
 
@@ -15,7 +16,7 @@ pub const max_players = 10
 const warning_time = 20s
 
 pub type SceneCount = Int where 1 <= it <= 9
-pub data Settings { scene_count: SceneCount, phase_time: Duration }
+pub data Settings { scene_count: SceneCount, phase_time: Duration, scrap_count: ScrapCount }
 
 pub data Message { to: Text, text: Text }
 pub type SeatRefusal = name_taken | table_full
@@ -45,8 +46,9 @@ pub type Game {
   program: List<Scene> = [],  // this game's scenes, in order
   scene_number: Size = 0,     // counted from 1
   first_lesson: Size = 0,     // where this scene's lessons begin among the parrot's
-  // Every command copies the Game, and this is the only part that grows large.
+  // Every command copies the Game, and these are the only parts that grow large.
   parrot: Frozen<Parrot> = Frozen.of(Parrot()),
+  overheard: Frozen<Overheard> = Frozen.of(Overheard()),
   messages: List<Message> = [],
 }
   claim if @phase is :writing(entries) { entries.suit(@parrot) }
@@ -362,7 +364,12 @@ fn Game.show_words(edit self, name: Str) {
     return @tell(name, "The parrot keeps its words to itself until teaching ends.")
   }
 
-  @tell(name, screens.vocabulary(@parrot.vocabulary()))
+  @tell(name, screens.materials(@parrot.vocabulary(), @scraps_shown_to(name)))
+}
+
+// A watcher's seat may have scraps, but they're the secret of whoever left it.
+fn Game.scraps_shown_to(self, name: Str) -> List<Scrap> {
+  if @phase is :writing(_) and @seat(name).is_playing() { @overheard.scraps_of(name) } else { [] }
 }
 
 fn Game.hear(edit self, name: Str, typed: Str) {
@@ -582,6 +589,17 @@ fn Game.open_writing(edit self) {
     return @close_scene("Nobody fed the parrot, so it sulks.")
   }
 
+  lessons = @parrot.lessons
+  listeners = @present()
+  @overheard.edit_value(
+    overheard => overheard.deal(
+      lessons,
+      lessons[@first_lesson..],
+      listeners,
+      @settings.scrap_count,
+      edit @rng,
+    )
+  )
   @begin(:writing(Entries()))
 }
 
@@ -635,6 +653,7 @@ fn Game.end_game(edit self) {
   @free_empty_seats()
   @phase = :lobby
   @parrot = Frozen.of(Parrot())
+  @overheard = Frozen.of(Overheard())
   @begin(:lobby)
 }
 
@@ -687,7 +706,7 @@ fn Game.request(self, name: Str) -> Text {
   match @phase {
     :lobby => "When everyone is here, type /start."
     :teaching => screens.teaching_prompt(@scene(), @lessons_left(name))
-    :writing(_) => screens.writing_prompt(@parrot.vocabulary())
+    :writing(_) => screens.writing_prompt(@parrot.vocabulary(), @scraps_shown_to(name))
     :voting(ballot) => {
       own_entry = if @seat(name).is_playing() { ballot.entries.get(name) } else { none }
       screens.voting_prompt(ballot.lines, own_entry)

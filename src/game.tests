@@ -1,7 +1,12 @@
 import ./commands { parse_command }
 
-fn table_of(names: [Str], scene_count: SceneCount = 2) -> Game {
-  var game = Game(Settings { scene_count, phase_time: 60s }, 1)
+fn table_of(
+  names: [Str],
+  scene_count: SceneCount = 2,
+  scrap_count: ScrapCount = 3,
+  seed: Int = 1,
+) -> Game {
+  var game = Game(Settings { scene_count, phase_time: 60s, scrap_count }, seed)
   for name in names {
     _ = game.join(name) catch _ { panic("a seat was refused") }
   }
@@ -39,7 +44,7 @@ test "a game needs two players, and can't be started twice" {
 }
 
 test "each player teaches three lines in secret, and then everyone sees the words" {
-  var game = table_of(["Ann", "Bob"])
+  var game = table_of(["Ann", "Bob"], scrap_count: 0)
   _ = game.type_in("Ann", "/start")
   expect game.reply_to("Ann", "much too short") == "That needs to be 4 to 12 words long. Try again."
   expect game.reply_to("Ann", "D, c, b, a!") == "Squawk! \"d c b a\" (1 of 3)"
@@ -61,7 +66,7 @@ test "an entry is held to the parrot's words and punctuation, and the others don
 }
 
 test "lessons and entries have the same words, whichever keyboard they're typed on" {
-  var game = table_of(["Ann", "Bob"])
+  var game = table_of(["Ann", "Bob"], scrap_count: 0)
   _ = game.type_in("Ann", "/start")
   expect game.reply_to("Ann", "I don´t like ‘wet’ soup")
     == "Squawk! \"i don't like wet soup\" (1 of 3)"
@@ -389,4 +394,173 @@ test "with one connection, nobody can vote for their own entry, whatever names t
   for line in mine.filter(line => ballot.lines.has(parse_line(line))) {
     expect not game.vote_for(name, line).starts_with("You voted for")
   }
+}
+
+// Each player types their lessons, which are one to a line, and then /done if they need to.
+fn Game.teach_all(edit self, lessons: [(Str, Str)]) -> List<Message> {
+  var messages = List<Message>()
+  for (name, typed) in lessons {
+    messages = @type_in(name, if typed.lines().size < 3 { "{typed}\n/done" } else { "{typed}" })
+  }
+
+  messages
+}
+
+// Starts a game, and returns it with what everyone is told as its writing begins.
+fn after_lessons(lessons: [(Str, Str)], seed: Int = 1) -> (Game, List<Message>) {
+  var game = table_of(lessons.map(((name, _)) => name), seed: seed)
+  _ = game.type_in(lessons[0].0, "/start")
+  messages = game.teach_all(lessons)
+  (game, messages)
+}
+
+// Returns the rows below the heading, which mustn't be there without any.
+fn scraps_in(screen: Str) -> List<Text> {
+  rest = screen.cut_text("You overhear").1 else return []
+  rows = rest.cut_text("\nWRITE:").0.lines()
+  expect rows[0] == " the parrot muttering:" and rows.size > 1
+  rows[1..].map(row => Text(row.strip_prefix("  ") else panic("a scrap isn't indented")))
+}
+
+// Returns every list of scraps that a player is shown in 300 such games.
+fn ever_overheard(name: Str, lessons: [(Str, Str)]) -> List<List<Text>> {
+  Set.of(List.filled_by(300, seed => scraps_in(seen_by(name, after_lessons(lessons, seed).1))))
+    .keys()
+    .sorted()
+}
+
+const horse_and_soup: List<(Str, Str)> = [
+  ("Ann", "my horse is on fire"),
+  ("Bob", "the soup is getting cold"),
+]
+
+const long_and_short: List<(Str, Str)> = [
+  ("Ann", "my horse is on fire again today"),
+  ("Bob", "my horse is on"),
+]
+
+test "each player overhears either end of the other's line" {
+  expect ever_overheard("Ann", horse_and_soup) == [["... is getting cold"], ["the soup is ..."]]
+  expect ever_overheard("Bob", horse_and_soup) == [["... is on fire"], ["my horse is ..."]]
+}
+
+test "scraps come between the word list and the WRITE line, and not in the vote" {
+  var game = after_lessons(long_and_short).0
+  words = "The parrot knows these words:\n  again  fire  horse  is  my  on  today"
+  scraps = "You overhear the parrot muttering:\n  ... on fire again today"
+  expect game.reply_to("Bob", "").starts_with("\n{words}\n{scraps}\nWRITE: Type one")
+  expect game.reply_to("Bob", "/words") == "{words}\n{scraps}"
+
+  _ = game.type_in("Ann", "fire is my horse")
+  screen = game.reply_to("Bob", "/done\n")
+  expect screen.count("VOTE:") == 2
+    and not screen.contains("overhear")
+    and not screen.contains("...")
+  expect game.reply_to("Bob", "/words") == words
+}
+
+const three_lengths: List<(Str, Str)> = [
+  ("Ann", "a b c d\ne f g h i j k\n1 2 3 4 5 6 7 8 9 10 11 12"),
+  ("Bob", ""),
+]
+
+test "a player who taught nothing overhears three lines, by any ends and in any order" {
+  ends = [
+    ["a b c ...", "... b c d"],
+    ["e f g h ...", "... h i j k"],
+    ["1 2 3 4 5 6 7 ...", "... 6 7 8 9 10 11 12"],
+  ]
+  heard = ever_overheard("Bob", three_lengths)
+  expect heard.size == 8 * 6
+  for scraps in heard {
+    expect scraps.size == 3 and ends.all(pair => scraps.any(scrap => pair.has(scrap[..])))
+  }
+
+  expect ever_overheard("Ann", three_lengths) == [[]]
+}
+
+test "Enter and /words repeat the same scraps in the same order, even after an entry" {
+  (started, messages) =
+    after_lessons(if each(true, false) { horse_and_soup } else { three_lengths }, each(0..5))
+  var game = started
+  for name in ["Ann", "Bob"] {
+    for typed in ["", "/words"] {
+      expect scraps_in(game.reply_to(name, typed)) == scraps_in(seen_by(name, messages))
+    }
+  }
+
+  _ = game.type_in("Bob", "is is is\na a a")
+  expect scraps_in(game.reply_to("Bob", "/words")) == scraps_in(seen_by("Bob", messages))
+}
+
+test "an end with a whole lesson inside it is never overheard, but the other end may be" {
+  expect ever_overheard("Bob", long_and_short) == [["... on fire again today"]]
+  expect ever_overheard("Bob", long_and_short + [("Cy", "on fire again today")])
+    == [["... fire again today"], ["on fire again ..."]]
+}
+
+test "a watcher is shown no scraps, even in a held seat that had some" {
+  var game = after_lessons(long_and_short).0
+  _ = game.type_in("Bob", "horse on fire again today")
+  var shown: List<Text> = [game.come_back("Bob", "Bob")]
+  _ = game.join("Di")
+  shown.push(seen_by("Di", game.take_messages()))
+  for name in ["Bob", "Di"] {
+    for typed in ["", "/words", "/done", "fire is my horse"] {
+      shown.push(game.reply_to(name, typed))
+    }
+  }
+
+  for screen in shown {
+    expect screen.contains("knows these words")
+    expect not screen.contains("You overhear") and not screen.contains("...")
+  }
+}
+
+fn scrap_counts(messages: [Message]) -> List<Int> {
+  ["Ann", "Bob", "Cy"].map(name => {
+    screen = seen_by(name, messages)
+    expect screen.contains("WRITE:")
+    scraps_in(screen).size
+  })
+}
+
+test "a line gives a player one scrap in a game, and none to those who taught it" {
+  line = "my horse is on fire"
+  (started, messages) = after_lessons([("Ann", line), ("Bob", line), ("Cy", "")])
+  var game = started
+  expect scrap_counts(messages) == [0, 0, 1]
+  for _ in 0..2 { _ = game.all_pass() }
+  expect scrap_counts(game.teach_all([("Ann", line), ("Bob", ""), ("Cy", "")])) == [0, 0, 0]
+
+  expect game.all_pass().contains("CURTAIN")
+  _ = game.type_in("Ann", "/start")
+  expect scrap_counts(game.teach_all([("Ann", line), ("Bob", ""), ("Cy", "")])) == [0, 1, 1]
+}
+
+test "coming back doesn't buy a second scrap of a line, and being away doesn't cost the first" {
+  line = "my horse is on fire"
+  var game = table_of(["Ann", "Bob", "Cy"])
+  _ = game.type_in("Ann", "/start")
+  game.leave("Cy", Clock.monotonic())
+  _ = game.teach_all([("Ann", line), ("Bob", "")])
+  _ = game.join("Cy")
+  _ = game.come_back("Bob", "BOB")
+  _ = game.type_in("Ann", "/done")
+  _ = game.all_pass()
+  expect scrap_counts(game.teach_all([("Ann", line), ("Bob", ""), ("Cy", "")])) == [0, 0, 1]
+}
+
+test "a line is overheard after its teacher has left, and by a separate draw for each player" {
+  var pairs = Set<List<Text>>()
+  for seed in 0..60 {
+    var game = table_of(["Ann", "Bob", "Cy"], seed: seed)
+    _ = game.type_in("Ann", "/start\nmy horse is on fire")
+    game.leave("Ann", Clock.monotonic())
+    messages = game.teach_all([("Bob", ""), ("Cy", "")])
+    pairs.add(scraps_in(seen_by("Bob", messages)) + scraps_in(seen_by("Cy", messages)))
+  }
+
+  (start, end) = ("my horse is ...", "... is on fire")
+  expect pairs.keys().sorted() == [[end, end], [end, start], [start, end], [start, start]]
 }

@@ -295,3 +295,29 @@ test "silence or a long line ends a connection only before it's seated" with sce
     expect send("Ann", "/strat\n") == "There's no such command. /help lists them.\n"
   })
 }
+
+// Returns the words of each scrap on a screen.
+fn scraps_on(screen: Str) -> List<Text> {
+  screen.lines().filter(row => row.contains("...")).map(row => Text(row.replace("...", "").trim()))
+}
+
+test "--scraps sets how many each player overhears" with scenarios {
+  (option, for_teachers, for_cy) = each(("", 3, 3), ("--scraps 5", 3, 5), ("--scraps 0", 0, 0))
+  arguments = "--listen 127.0.0.1:8090 {option}"
+  scenarios.run(main, settings: arguments.words().list(), () => {
+    for name in ["Ann", "Bob", "Cy"] { _ = sit(name) }
+    _ = send("Ann", "/start\na1 a2 a3 a4\nb1 b2 b3 b4\nc1 c2 c3 c4\n")
+    _ = send("Bob", "d1 d2 d3 d4\ne1 e2 e3 e4\nf1 f2 f3 f4\n")
+    cys = scraps_on(send_until("Cy", "/done\n", "WRITE:"))
+    expect cys.size == for_cy and Set.of(cys.map(scrap => scrap[0])).size == for_cy
+    for name in ["Ann", "Bob"] { expect scraps_on(receive(name)).size == for_teachers }
+  })
+}
+
+test "any other --scraps is refused" with scenarios {
+  scenarios.run(main, autostart: false, () => {
+    result =
+      scenarios.run_command("--listen 127.0.0.1:8090 --scraps {each("6", "-1", "2.5", "few")}")
+    expect result.exit_code == 2 and result.stderr.contains("--scraps")
+  })
+}

@@ -3,6 +3,7 @@ import unicode
 import ./ballot { Ballot, points_for_fooling, points_for_spotting }
 import ./parrot { Objection, Parrot, max_line_words, min_lesson_words, min_line_words }
 import ./scenes { Scene }
+import ./scraps { Scrap }
 import ./words { Line, show_line }
 
 pub const lessons_per_scene = 3
@@ -35,16 +36,26 @@ pub fn teaching_prompt(scene: Scene, lines_left: Int) -> Text {
     """
 }
 
-pub fn writing_prompt(known: [Text]) -> Text {
+pub fn writing_prompt(known: [Text], scraps: [Scrap]) -> Text {
   """
 
-    {vocabulary(known)}
+    {materials(known, scraps)}
     WRITE: Type one new line of {min_line_words} to {max_line_words} of those words, to pass as the parrot's.
     """
 }
 
-// This isn't given the parrot, so it can't show any more of the lessons than their words.
-pub fn vocabulary(known: [Text]) -> Text {
+// This isn't given the parrot, so all it can show of the lessons is their words and these scraps.
+pub fn materials(known: [Text], scraps: [Scrap]) -> Text {
+  if scraps.is_empty() { return vocabulary(known) }
+  rows = scraps.map(scrap => match scrap.side {
+    :start => "  {show_line(scrap.words)} ..."
+    :end => "  ... {show_line(scrap.words)}"
+  })
+
+  "{vocabulary(known)}\nYou overhear the parrot muttering:\n{rows.join("\n")}"
+}
+
+fn vocabulary(known: [Text]) -> Text {
   if known.is_empty() { return "The parrot doesn't know any words yet." }
   var rows = List<Text>(), row = ""
   for word in known {

@@ -18,7 +18,7 @@ data Worlds {
 }
 
 fn Worlds.new(seed: Int) -> Worlds {
-  var game = Game(Settings { scene_count: 2, phase_time: 60s }, seed)
+  var game = Game(Settings { scene_count: 2, phase_time: 60s, scrap_count: 0 }, seed)
   for name in ["Ann", "Zed"] + others {
     _ = game.join(name) catch _ { panic("a seat was refused") }
   }
