@@ -159,7 +159,7 @@ pub fn Game.join(edit self, typed_name: Str) -> Text fails SeatRefusal {
     @seats[at].role = if held_at is none { :watcher_in_new_seat } else { :watcher_in_held_seat }
   }
 
-  @tell(name, "\n{screens.help()}\n")
+  @tell(name, "\n{screens.help(@settings.scrap_count)}\n")
   @tell(name, "Welcome, {name}! At the table: {@present().join(", ")}.")
   if @phase is not :lobby { @tell(name, @scene_heading()) }
   @prompt(name)
@@ -292,7 +292,7 @@ fn Game.respond(edit self, name: Str, command: Command) {
     :start => @start(name)
     :done => @pass(name)
     :words => @show_words(name)
-    :help => @tell(name, screens.help())
+    :help => @tell(name, screens.help(@settings.scrap_count))
     :unknown => @tell(name, "There's no such command. /help lists them.")
   }
 }
@@ -705,7 +705,7 @@ fn Game.status(self, name: Str) -> Text? {
 fn Game.request(self, name: Str) -> Text {
   match @phase {
     :lobby => "When everyone is here, type /start."
-    :teaching => screens.teaching_prompt(@scene(), @lessons_left(name))
+    :teaching => screens.teaching_prompt(@scene(), @lessons_left(name), @settings.scrap_count)
     :writing(_) => screens.writing_prompt(@parrot.vocabulary(), @scraps_shown_to(name))
     :voting(ballot) => {
       own_entry = if @seat(name).is_playing() { ballot.entries.get(name) } else { none }

@@ -564,3 +564,22 @@ test "a line is overheard after its teacher has left, and by a separate draw for
   (start, end) = ("my horse is ...", "... is on fire")
   expect pairs.keys().sorted() == [[end, end], [end, start], [start, end], [start, start]]
 }
+
+test "the TEACH line and /help tell of scraps, unless there are none" {
+  scrap_count = each(0..6)
+  var game = table_of(["Ann", "Bob"], scrap_count: scrap_count)
+  privacy = if scrap_count == 0 { "Only the parrot hears." } else { "Bits may be overheard." }
+  expect game.reply_to("Ann", "/start").contains("of 4 to 12 words. {privacy}\nIt mixes")
+
+  for help in [game.reply_to("Ann", "/help"), game.come_back("Bob", "Bob")] {
+    if scrap_count == 0 {
+      expect help.contains("really is the parrot's.\nYou get 2 points")
+        and not help.contains("scrap")
+    } else {
+      expect help.contains(
+        "really is the parrot's.\nEach writer overhears up to {scrap_count} scrap"
+      )
+      expect help.contains("who borrowed what.\nYou get 2 points")
+    }
+  }
+}

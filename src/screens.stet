@@ -3,19 +3,19 @@ import unicode
 import ./ballot { Ballot, points_for_fooling, points_for_spotting }
 import ./parrot { Objection, Parrot, max_line_words, min_lesson_words, min_line_words }
 import ./scenes { Scene }
-import ./scraps { Scrap }
+import ./scraps { Scrap, ScrapCount }
 import ./words { Line, show_line }
 
 pub const lessons_per_scene = 3
 const screen_width = 78
 
-pub fn help() -> Text {
+pub fn help(scrap_count: ScrapCount) -> Text {
   """
     The company's parrot knows only what this table teaches it. In each scene:
       TEACH  Secretly feed it {lessons_per_scene} lines. It splices them where they share a word.
       WRITE  Using only its words, write a new line that could pass as the bird's.
       VOTE   Pick a line that you think really is the parrot's.
-    You get {points_for_spotting} points for spotting the parrot, and {points_for_fooling} for each player you fool.
+    {scraps_help(scrap_count)}You get {points_for_spotting} points for spotting the parrot, and {points_for_fooling} for each player you fool.
     If you drop out of a game, your seat is held. But coming back during
     the writing or the vote means watching the rest of that scene.
       /start   begin a game           /done    pass, or move on
@@ -24,14 +24,24 @@ pub fn help() -> Text {
     """
 }
 
+fn scraps_help(scrap_count: ScrapCount) -> Text {
+  if scrap_count == 0 { return "" }
+  """
+    Each writer overhears up to {scrap_count.with_noun("scrap", "scraps")}. A scrap is the start or the end of
+    another player's lesson. Use yours or not. The reveal shows who borrowed what.
+
+    """
+}
+
 pub fn scene_heading(scene: Scene, number: Int, count: Int) -> Text {
   "\n=== SCENE {number} OF {count}: {scene.title} ==="
 }
 
-pub fn teaching_prompt(scene: Scene, lines_left: Int) -> Text {
+pub fn teaching_prompt(scene: Scene, lines_left: Int, scrap_count: ScrapCount) -> Text {
   if lines_left == 0 { return "TEACH: The parrot has all your lines." }
+  privacy = if scrap_count == 0 { "Only the parrot hears." } else { "Bits may be overheard." }
   """
-    TEACH: Type {lines_left.with_noun("line", "lines")} for this scene, of {min_lesson_words} to {max_line_words} words. Only the parrot hears.
+    TEACH: Type {lines_left.with_noun("line", "lines")} for this scene, of {min_lesson_words} to {max_line_words} words. {privacy}
     It mixes lines best when they share words. Try some of: {scene.cues}
     """
 }
