@@ -626,7 +626,7 @@ fn Game.reveal_ballot(edit self, ballot: Ballot) {
   }
 
   for edit seat in @seats { seat.score += ballot.points(seat.name) }
-  @close_scene(screens.the_reveal(ballot, @parrot))
+  @close_scene(screens.the_reveal(ballot, @parrot, @overheard))
 
   // This comes last, since the lines of a ballot that's still open have to be new.
   if @phase is not :lobby { @parrot.edit_value(parrot => parrot.retire(ballot.lines)) }

@@ -583,3 +583,54 @@ test "the TEACH line and /help tell of scraps, unless there are none" {
     }
   }
 }
+
+const bobs_borrowing =
+  "       Bob overheard \"on fire again today\" <- Ann: my horse is on fire again today"
+
+test "the reveal shows a scrap that's whole inside its listener's entry, and no other" {
+  (entry, is_whole) = each(
+    ("horse on fire again today", true),
+    ("on fire again today", true),
+    ("horse on fire again", false),
+  )
+  var game = after_lessons(long_and_short).0
+  _ = game.type_in("Bob", entry)
+  _ = game.type_in("Ann", "/done")
+  _ = game.vote_for("Ann", entry)
+  screen = game.reply_to("Bob", "/done")
+  expect screen.contains("{entry}\n     That was Bob, who fooled Ann (+3).\n{bobs_borrowing}\n")
+    == is_whole
+  expect screen.count("overheard") == if is_whole { 1 } else { 0 }
+  expect screen.contains("SCORES: Bob 3, Ann 0")
+}
+
+test "the reveal shows what an author borrowed, even if they've left" {
+  var game = after_lessons(long_and_short).0
+  _ = game.type_in("Bob", "horse on fire again today")
+  game.leave("Bob", Clock.monotonic())
+  for name in ["Bob", "Di"][..each(0..3)] { _ = game.join(name) }
+  _ = game.type_in("Ann", "/done")
+  expect game.reply_to("Ann", "/done")
+    .contains("That was Bob, who fooled nobody.\n{bobs_borrowing}\n")
+}
+
+test "a shared entry's scraps go author by author, and a teacher borrows nothing" {
+  var game = after_lessons([("Cy", "")] + long_and_short).0
+  for name in ["Cy", "Bob", "Ann"] { _ = game.type_in(name, "on fire again today") }
+  expect game.all_pass().contains("""
+    That was Ann, Bob and Cy, who fooled nobody.
+    {bobs_borrowing}
+    {bobs_borrowing.replace("Bob", "Cy")}
+
+    """)
+}
+
+test "the reveal doesn't show a scrap from an earlier scene" {
+  var game = after_lessons(long_and_short + [("Cy", "")]).0
+  for _ in 0..2 { _ = game.all_pass() }
+  _ = game.teach_all([("Ann", "this cake is a lie"), ("Bob", ""), ("Cy", "")])
+  _ = game.type_in("Bob", "on fire again today")
+  _ = game.all_pass()
+  screen = game.all_pass()
+  expect screen.contains("That was Bob") and not screen.contains("overheard")
+}

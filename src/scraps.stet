@@ -27,6 +27,21 @@ pub fn Overheard.scraps_of(self, listener: Str) -> List<Scrap> {
   @quotes_of(listener).map(quote => quote.scrap)
 }
 
+// Returns the author's quotes that are whole inside the entry, in the order that they first begin
+// there, and the shorter first on a tie.
+pub fn Overheard.borrowed(self, author: Str, entry: Line) -> List<Quote> {
+  shortest_first = @quotes_of(author).sorted_by(quote => quote.scrap.words.size)
+  var found = List<Quote>()
+  for at in 0..entry.size {
+    for quote in shortest_first {
+      words = quote.scrap.words
+      if entry[at..].first_items(words.size) == words { found.push_unique(quote) }
+    }
+  }
+
+  found
+}
+
 // Gives each listener up to `count` scraps of this scene's lessons, in place of the last scene's.
 // `lessons` are those of the whole game.
 pub fn Overheard.deal(

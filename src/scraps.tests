@@ -1,5 +1,5 @@
 import ./helpers { taught }
-import ./words { show_line }
+import ./words { parse_line, show_line }
 
 // Deals to Zed from the lessons that follow the first `earlier`, and returns his scraps' words.
 fn Overheard.deal_to_zed(
@@ -78,3 +78,22 @@ test "a scrap's source is whoever first taught its line in this scene" {
   )
   expect overheard.quotes_of("Zed").map(quote => quote.source.teacher) == ["Cy"]
 }
+
+// Zed has these scraps, in this order.
+fn borrowings(scraps: [Str], entry: Str) -> List<Text> {
+  quotes = scraps.map(typed => Quote {
+    scrap: Scrap { words: parse_line(typed), side: :start },
+    source: Lesson { teacher: "Ann", line: parse_line("{typed} y z") },
+  })
+
+  overheard = Overheard { latest: Map.of_pairs([(Text("Zed"), quotes)]) }
+  expect overheard.borrowed("Ann", parse_line(entry)) == []
+  overheard.borrowed("Zed", parse_line(entry)).map(quote => show_line(quote.scrap.words))
+}
+
+expect borrowings(["a b c"], "a b c") == ["a b c"]
+expect borrowings(["a b c"], each("x a b", "a b x c", "a b cd", "c b a")) == []
+
+// Each is listed once, by where it first begins, and then by its length.
+expect borrowings(["d e f", "a b c"], "a b c d e f a b c") == ["a b c", "d e f"]
+expect borrowings(["b c d", "a b c d e", "a b c"], "a b c d e") == ["a b c", "a b c d e", "b c d"]

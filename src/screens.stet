@@ -1,9 +1,9 @@
 // The game's longer messages.
 import unicode
 import ./ballot { Ballot, points_for_fooling, points_for_spotting }
-import ./parrot { Objection, Parrot, max_line_words, min_lesson_words, min_line_words }
+import ./parrot { Lesson, Objection, Parrot, max_line_words, min_lesson_words, min_line_words }
 import ./scenes { Scene }
-import ./scraps { Scrap, ScrapCount }
+import ./scraps { Overheard, Scrap, ScrapCount }
 import ./words { Line, show_line }
 
 pub const lessons_per_scene = 3
@@ -125,7 +125,7 @@ pub fn voting_prompt(lines: [Line], own_entry: Line?) -> Text {
 fn numbered(at: Int, line: Line) -> Text { "{"{at + 1}".pad_start(3)}. {show_line(line)}" }
 
 // The impostors are unmasked first, and the parrot's lines are saved for last.
-pub fn the_reveal(ballot: Ballot, parrot: Parrot) -> Text {
+pub fn the_reveal(ballot: Ballot, parrot: Parrot, overheard: Overheard) -> Text {
   proved require ballot.suits(parrot)
 
   var impostors = List<Text>(), genuine = List<Text>()
@@ -133,14 +133,14 @@ pub fn the_reveal(ballot: Ballot, parrot: Parrot) -> Text {
     if ballot.is_parrots(line) {
       genuine.push("{numbered(at, line)}\n{credit_teachers(ballot, parrot, line)}")
     } else {
-      impostors.push("{numbered(at, line)}\n{credit_authors(ballot, line)}")
+      impostors.push("{numbered(at, line)}\n{credit_authors(ballot, overheard, line)}")
     }
   }
 
   "THE REVEAL\n{(impostors + genuine).join("\n")}"
 }
 
-fn credit_authors(ballot: Ballot, line: Line) -> Text {
+fn credit_authors(ballot: Ballot, overheard: Overheard, line: Line) -> Text {
   voters = ballot.voters(line)
   outcome = if voters.is_empty() {
     "nobody"
@@ -148,7 +148,15 @@ fn credit_authors(ballot: Ballot, line: Line) -> Text {
     "{listed(voters)} (+{voters.size * points_for_fooling})"
   }
 
-  "     That was {listed(ballot.authors(line))}, who fooled {outcome}."
+  authors = ballot.authors(line)
+  var text = "     That was {listed(authors)}, who fooled {outcome}."
+  for author in authors {
+    for quote in overheard.borrowed(author, line) {
+      text.add("\n       {author} overheard {credit(quote.scrap.words, quote.source)}")
+    }
+  }
+
+  text
 }
 
 fn credit_teachers(ballot: Ballot, parrot: Parrot, line: Line) -> Text {
@@ -158,11 +166,14 @@ fn credit_teachers(ballot: Ballot, parrot: Parrot, line: Line) -> Text {
   spotters = if voters.is_empty() { "nobody" } else { "{listed(voters)} (+{points_for_spotting})" }
   var text = "     That was THE PARROT, spotted by {spotters}."
   for phrase in parrot.trace(line) else panic("the parrot only says pairs that it was taught") {
-    lesson = phrase.lesson
-    text.add("\n       \"{show_line(phrase.words)}\" <- {lesson.teacher}: {show_line(lesson.line)}")
+    text.add("\n       {credit(phrase.words, phrase.lesson)}")
   }
 
   text
+}
+
+fn credit(words: Line, lesson: Lesson) -> Text {
+  "\"{show_line(words)}\" <- {lesson.teacher}: {show_line(lesson.line)}"
 }
 
 pub data Standing { name: Text, score: Int }
