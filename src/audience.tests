@@ -1,12 +1,18 @@
-// Plays unruly games at random, and checks each word list, ballot and reveal against the rules in
-// NOTES.md. The audience knows only what was typed and what was shown, and calls none of the code
-// that it judges.
+// Plays unruly games at random, and checks each word list, scrap, ballot and reveal against the
+// rules in NOTES.md. The audience knows only what was typed and what was shown, and calls none of
+// the code that it judges.
 import random { Rng }
 import ./commands { parse_command }
 import ./game { Game, Message, Settings }
 
 data Audience {
-  lessons: List<(Text, Text)> = [],  // each teacher and line
+  scrap_count: Int,
+  lessons: List<(Text, Text)> = [],       // each teacher and line
+  first_lesson: Size = 0,                 // where this scene's begin
+  scraps: Map<Text, List<Text>> = Map(),  // each player's in this scene, as they were shown
+  // Lines that are alike give the same scraps, so this has every list of lines that a player's
+  // scraps in this game could have come from.
+  sources: Map<Text, List<List<Text>>> = Map(),
   performed: Set<Text> = Set(),
   entries: Map<Text, Text> = Map(),
   ballots: List<Map<Int, Text>> = [],  // each time that this scene's was shown to anyone
@@ -30,11 +36,23 @@ fn Audience.watch(edit self, typed: Str, messages: [Message]) {
     if text.starts_with("Squawk!") { @lessons.push((to, typed)) }
     if text.starts_with("Your entry is") { @entries[to] = typed }
     if text.starts_with("You voted for") { @votes[to] = typed.to_int() else panic("not a vote") }
-    if text.contains("knows these words:") { @check_word_list(text) }
+    if text.contains("knows these words:") { @check_word_list(text.cut_text(heading).0) }
+    if text.contains("knows these words:")
+        and @is_writing_or_voting
+        and @ballots.is_empty()
+        and not @watchers.has(to) {
+      @read_scraps(to, text)
+    } else {
+      expect not text.contains(heading) and not text.contains("...")
+    }
+
     if text.starts_with("\nVOTE:") { @read_ballot(to, text) }
     if to != "Ann" { continue }
 
-    if text.contains("raises the curtain") { self = Audience { reveal_count: @reveal_count } }
+    if text.contains("raises the curtain") {
+      self = Audience { scrap_count: @scrap_count, reveal_count: @reveal_count }
+    }
+
     if text.starts_with("\nTHE REVEAL") { @check_reveal(text) }
     if text.strip_prefix("\nSCORES: ") is some(rest) {
       for standing in rest.lines()[0].split_text(", ") {
@@ -42,6 +60,8 @@ fn Audience.watch(edit self, typed: Str, messages: [Message]) {
         expect standing == "{name} {@scores.get(name) else 0}"
       }
 
+      @first_lesson = @lessons.size
+      @scraps.clear()
       @entries.clear()
       @ballots.clear()
       @votes.clear()
@@ -58,6 +78,81 @@ fn Audience.check_word_list(self, screen: Str) {
   shown = rows.flat_map(row => row.words().map(word => Text(word)))
   taught = @lessons.flat_map(((_, lesson)) => lesson.words().map(word => Text(word)))
   expect shown == Set.of(taught).keys().sorted()
+}
+
+const heading = "You overhear the parrot muttering:"
+
+fn Audience.read_scraps(edit self, name: Str, screen: Str) {
+  rows = (screen.cut_text(heading).1 else "").lines().filter(row => row.starts_with("  "))
+  shown = rows.map(row => Text(row.trim()))
+  expect screen.contains(heading) == not shown.is_empty()
+  if @scraps.get(name) is some(before) {
+    expect shown == before
+    return
+  }
+
+  @scraps[name] = shown
+  expect shown.size <= @scrap_count
+    and Set.of(shown.map(scrap => undotted(scrap))).size == shown.size
+  var sources: List<List<Text>> = copy @sources.get(name) else [[]]
+  for scrap in shown {
+    sources = sources.flat_map(used => {
+      @lines_for(name, used).filter(line => @ends_of(line).has(scrap)).map(line => used + [line])
+    })
+  }
+
+  // A player gets fewer only if every end that's left has the words of one that they got.
+  if shown.size < @scrap_count {
+    sources.retain(
+      used => @lines_for(name, used)
+        .flat_map(line => @ends_of(line))
+        .all(left => shown.any(scrap => undotted(scrap) == undotted(left)))
+    )
+  }
+
+  expect not sources.is_empty()
+  @sources[name] = Set.of(sources.map(used => used.sorted())).keys()
+}
+
+fn undotted(scrap: Str) -> Text { scrap.trim_prefix("... ").trim_suffix(" ...") }
+
+// The lines of this scene that could give a player a scrap.
+fn Audience.lines_for(self, name: Str, used: [Text]) -> List<Text> {
+  lines = Set.of(@lessons[@first_lesson..].map(((_, line)) => line)).keys()
+  lines.filter(line => not used.has(line) and not @lessons.has((name, line)))
+}
+
+// The scraps that a line could give, as they'd be shown.
+fn Audience.ends_of(self, line: Str) -> List<Text> {
+  words = line.words().list()
+  missing = (words.size - 1) / 2
+  ends: List<Text> = [
+    "{words[..words.size - missing].join(" ")} ...",
+    "... {words[missing..].join(" ")}",
+  ]
+  ends.filter(scrap => not @lessons.any(((_, lesson)) => has_words(scrap, lesson)))
+}
+
+// The rows below an entry have each scrap of its authors' that's inside it, and no more.
+fn Audience.check_borrowing(self, entry: Str, authors: [Text], rows: [Str]) {
+  var at = 0
+  for author in authors.sorted() {
+    used = (@scraps.get(author) else []).filter(scrap => has_words(entry, undotted(scrap)))
+    for scrap in used.sorted_by(
+      scrap => (" {entry} ".find_bytes(" {undotted(scrap)} ") else 0, scrap.size)
+    ) {
+      (quoted, some(source)) = rows[at].cut_text(" <- ") else panic("a scrap has no credit")
+      expect quoted == "{author} overheard \"{undotted(scrap)}\""
+      (teacher, line) = @lessons[@first_lesson..].first_where(
+        ((_, line)) => source.ends_with(": {line}")
+      ) else panic("nobody taught that in this scene")
+      expect source == "{teacher}: {line}" and @ends_of(line).has(scrap)
+      expect (@sources.get(author) else []).any(lines => lines.has(line))
+      at += 1
+    }
+  }
+
+  expect not rows[at].contains("overheard")
 }
 
 fn Audience.read_ballot(edit self, voter: Str, screen: Str) {
@@ -89,6 +184,7 @@ fn Audience.check_reveal(edit self, screen: Str) {
     } else {
       expect rows[at + 1]
         == "That was {in_words(authors)}, who fooled {with_points(voters, 3 * voters.size)}."
+      @check_borrowing(line, authors, rows[at + 2..])
     }
   }
 
@@ -146,8 +242,10 @@ fn babble(edit rng: Rng, word_count: Int) -> Text {
   match rng.below(12) {
     0 => "/start"
     1 => "/done"
-    2 => ""
+    2 => if rng.chance(0.8) { "" } else { "/words" }
     3..=7 => "{rng.below(8)}"
+    8 if rng.chance(0.5) =>
+      List.filled_by(6 + rng.below(7), _ => "w{rng.below(word_count)}").join(" ")
     else => List.filled_by(3 + rng.below(3), _ => "w{rng.below(word_count)}").join(" ")
   }
 }
@@ -155,8 +253,9 @@ fn babble(edit rng: Rng, word_count: Int) -> Text {
 test "every reveal keeps the rules, however the players behave" {
   var rng = random.new(each(0..10)), now = Clock.monotonic()
   word_count = each(2, 5, 20)
-  var game = Game(Settings { scene_count: 3, phase_time: 60s, scrap_count: 0 }, rng.next())
-  var audience = Audience {}, present = Set<Text>()
+  scrap_count = each(0, 2, 5)
+  var game = Game(Settings { scene_count: 3, phase_time: 60s, scrap_count }, rng.next())
+  var audience = Audience { scrap_count }, present = Set<Text>()
   names: List<Text> = ["Ann", "Bob", "Cy", "Di"]
   for _ in 0..1500 {
     name = names[rng.below(names.size)]

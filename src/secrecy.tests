@@ -3,28 +3,31 @@
 import random { Rng }
 import ./commands { parse_command }
 import ./game { Game, Settings }
+import ./scraps { ScrapCount }
 
 // Zed is always the last one that a step waits for, so a step lasts until the test ends it.
 const others: List<Text> = ["Bob", "Cy", "Di", "Ed"]
 
 data Worlds {
   games: List<Game>,
+  scrap_count: ScrapCount,
   rng: Rng,
   now: MonotonicTime,
   hides_ballot: Bool = false,  // Other lessons make another ballot, which Ann does get to see.
+  hides_scraps: Bool = false,  // They give her other scraps too.
 
-  // So does a draft that stands because its author dropped out, so these players stay seated.
+  // A draft that stands because its author dropped out changes the ballot, so these stay seated.
   yet_to_write: Set<Text> = Set(),
 }
 
-fn Worlds.new(seed: Int) -> Worlds {
-  var game = Game(Settings { scene_count: 2, phase_time: 60s, scrap_count: 0 }, seed)
+fn Worlds.new(seed: Int, scrap_count: ScrapCount) -> Worlds {
+  var game = Game(Settings { scene_count: 2, phase_time: 60s, scrap_count }, seed)
   for name in ["Ann", "Zed"] + others {
     _ = game.join(name) catch _ { panic("a seat was refused") }
   }
 
   game.act("Zed", :start, Clock.monotonic())
-  Worlds { games: [game, game], rng: random.stream(seed, 1), now: Clock.monotonic() }
+  Worlds { games: [game, game], scrap_count, rng: random.stream(seed, 1), now: Clock.monotonic() }
 }
 
 // Checks that Ann was sent the same in both worlds, and returns it, as far as any reveal.
@@ -38,7 +41,10 @@ fn Worlds.compare(edit self) -> Text {
         break
       }
 
-      rows = message.text.lines().filter(row => not (@hides_ballot and is_ballot_row(row)))
+      rows = message.text.lines().filter(
+        row => not (@hides_ballot and is_ballot_row(row))
+          and not (@hides_scraps and is_scrap_row(row))
+      )
       screen.push(rows.join("\n"))
     }
 
@@ -50,6 +56,10 @@ fn Worlds.compare(edit self) -> Text {
 }
 
 fn is_ballot_row(row: Str) -> Bool { row.cut('.').0.trim().to_int() is not none }
+
+fn is_scrap_row(row: Str) -> Bool {
+  row == "You overhear the parrot muttering:" or row.starts_with("  ... ") or row.ends_with(" ...")
+}
 
 // A player types one thing in the first world, and another in the second. Ann then asks for the
 // word list.
@@ -121,6 +131,7 @@ fn Worlds.teach(edit self, scene: Int, is_secret: Bool) {
   first = scene_words(scene).join(" ")
   second = @rng.sample(scene_words(scene), 6).join(" ")
   @type_in("Zed", "polly {first}", "polly {if is_secret { second } else { first }}")
+  @hides_scraps = is_secret and @scrap_count > 0
   expect @end_step().contains("WRITE:")
   @hides_ballot = is_secret
 }
@@ -197,7 +208,7 @@ type Secret = lessons | authors | votes
 
 test "before the reveal, nothing that Ann is sent depends on the others' secrets" (seed: Int) {
   secret = each(Secret.all)
-  var worlds = Worlds(seed)
+  var worlds = Worlds(seed, each(0, 3))
   for scene in 0..2 {
     worlds.teach(scene, secret is :lessons)
     worlds.write(scene, secret is :authors)
@@ -206,6 +217,7 @@ test "before the reveal, nothing that Ann is sent depends on the others' secrets
     // The reveal has told the worlds apart, so the next scene starts from one of them.
     worlds.games[1] = worlds.games[0]
     worlds.hides_ballot = false
+    worlds.hides_scraps = false
     if scene == 0 { expect worlds.end_step().contains("TEACH:") }
   }
 }
@@ -213,7 +225,7 @@ test "before the reveal, nothing that Ann is sent depends on the others' secrets
 // In each world, Ann's seat hands in any of the lines and any vote, or passes, or does nothing.
 test "before the reveal, nothing tells whoever takes Ann's seat what it handed in" (seed: Int) {
   leaves_while_writing = each(true, false)
-  var worlds = Worlds(seed), rng = random.stream(seed, 2)
+  var worlds = Worlds(seed, each(0, 3)), rng = random.stream(seed, 2)
   worlds.teach(0, false)
   lines = List.filled_by(1 + rng.below(others.size), _ => some_words(edit rng, 0))
   now = worlds.now
