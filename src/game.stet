@@ -592,13 +592,7 @@ fn Game.open_writing(edit self) {
   lessons = @parrot.lessons
   listeners = @present()
   @overheard.edit_value(
-    overheard => overheard.deal(
-      lessons,
-      lessons[@first_lesson..],
-      listeners,
-      @settings.scrap_count,
-      edit @rng,
-    )
+    overheard => overheard.deal(lessons, @first_lesson, listeners, @settings.scrap_count, edit @rng)
   )
   @begin(:writing(Entries()))
 }

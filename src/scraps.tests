@@ -11,7 +11,7 @@ fn Overheard.deal_to_zed(
 ) -> List<Text> {
   lessons = taught(typed).lessons
   var rng = random.new(seed)
-  @deal(lessons, lessons[earlier..], ["Zed"], count, edit rng)
+  @deal(lessons, earlier, ["Zed"], count, edit rng)
   @scraps_of("Zed").map(scrap => show_line(scrap.words))
 }
 
