@@ -56,6 +56,7 @@ pub type Game {
 
   // Nothing that was typed outlasts its game, however that ends.
   claim if @phase is :lobby { @parrot.lessons.is_empty() and @parrot.performed.is_empty() }
+  claim if @phase is :lobby { @overheard.latest.is_empty() and @overheard.spent.is_empty() }
 
   // Until the game ends, no line that has been on a ballot is forgotten, so none is on another.
   claim every pub method {
@@ -101,6 +102,9 @@ pub type Game {
 
   // Nobody can change the entry or the vote of a player who has left, even from their seat.
   claim every pub method { @keeps_handed_in(old self) }
+
+  // Scraps are dealt as the writing begins, and at no other time.
+  claim every pub method { @keeps_scraps_of(old self) }
 
 pub fn Game.new(settings: Settings, seed: i128) -> Game {
   claim result.is_settled()
@@ -236,6 +240,7 @@ pub fn Game.act(edit self, name: Str, command: Command, now: MonotonicTime) {
 fn Game.respond(edit self, name: Str, command: Command) {
   claim @names() == (old self).names()
   claim @keeps_watchers_of(old self) and @staged() == (old self).staged()
+  claim identical(@overheard, old @overheard)
   claim if old @phase is :lobby and @phase is not :lobby {
     @phase is :teaching and every seat in @seats { seat.score == 0 }
   } else {
@@ -334,6 +339,7 @@ pub fn Game.tick(edit self, now: MonotonicTime) {
 fn Game.start(edit self, name: Str) {
   claim old @phase is :lobby
     or @messages == old @messages + [Message { to: name, text: "A game is already under way." }]
+  claim identical(@overheard, old @overheard)
   claim @names() == (old self).names()
   claim if old @phase is :lobby and @phase is not :lobby {
     @phase is :teaching
@@ -503,7 +509,7 @@ fn Game.awaited(self) -> List<Text> {
 // Ends each phase that has nobody left to wait for, and starts the clock on a new one.
 fn Game.advance(edit self, now: MonotonicTime) {
   claim @keeps_earnings_of(old self) and @keeps_watchers_of(old self)
-  claim @keeps_contest_of(old self)
+  claim @keeps_contest_of(old self) and @keeps_scraps_of(old self)
   claim @phase is :lobby or @parrot.lessons == old @parrot.lessons
   claim @phase is :lobby or every line in (old self).staged() { @staged().has(line) }
   claim if @phase is :writing(_) | :voting(_) { old @phase is not :between_scenes }
@@ -528,7 +534,7 @@ fn Game.advance(edit self, now: MonotonicTime) {
         and @steps_left() < (old self).steps_left()
         and @timer is none)
     invariant @keeps_watchers_of(old self)
-    invariant @keeps_contest_of(old self)
+    invariant @keeps_contest_of(old self) and @keeps_scraps_of(old self)
     invariant if @phase is :teaching { identical(self, old self) or @awaits_someone() }
     invariant if @phase is :writing(_) | :voting(_) { old @phase is not :between_scenes }
     decreases @steps_left()
@@ -544,7 +550,7 @@ fn Game.advance(edit self, now: MonotonicTime) {
 
 fn Game.end_phase(edit self) {
   claim @keeps_earnings_of(old self) and @keeps_watchers_of(old self)
-  claim @keeps_contest_of(old self)
+  claim @keeps_contest_of(old self) and @keeps_scraps_of(old self)
   claim if @phase is :teaching { @awaits_someone() }
   claim if @phase is :writing(_) { old @phase is :teaching }
   claim @phase is :lobby or @names() == (old self).names()
@@ -585,6 +591,9 @@ fn Game.open_scene(edit self) {
 }
 
 fn Game.open_writing(edit self) {
+  proved require @phase is :teaching
+  claim if @is_contest_on() { @has_dealt_after(old @overheard) }
+
   if @parrot.lessons.size == @first_lesson {
     return @close_scene("Nobody fed the parrot, so it sulks.")
   }

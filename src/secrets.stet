@@ -4,8 +4,9 @@
 part of game
 
 // The games agree on all that the viewer may know, and on what the viewer has been sent. They may
-// differ in the lessons, in the others' entries, in every vote, and in their random numbers. Unless
-// the viewer is playing, they may differ in the entry of the viewer's own seat too.
+// differ in the lessons, in the others' entries and scraps, in where the viewer's scraps came from,
+// in every vote, and in their random numbers. Unless the viewer is playing, they may differ in the
+// entry and the scraps of the viewer's own seat too.
 spec fn Game.looks_like(self, other: Game, viewer: Text) -> Bool {
   @sent_to(viewer) == other.sent_to(viewer)
     and @settings == other.settings
@@ -18,6 +19,9 @@ spec fn Game.looks_like(self, other: Game, viewer: Text) -> Bool {
       :lobby | :between_scenes => false
       :teaching => other.phase is :teaching and @taught_by(viewer) == other.taught_by(viewer)
       :writing(_) => other.phase is :writing(_)
+        and if @is_playing(viewer) {
+          @overheard.scraps_of(viewer) == other.overheard.scraps_of(viewer)
+        }
       :voting(ballot) => other.phase is :voting(twin)
         and ballot.lines == twin.lines
         and if @is_playing(viewer) { ballot.entries.get(viewer) == twin.entries.get(viewer) }

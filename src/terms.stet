@@ -45,6 +45,29 @@ spec fn Game.keeps_handed_in(self, before: Game) -> Bool {
   }
 }
 
+// What has been overheard only changes as a teaching ends, and isn't forgotten until the game ends.
+spec fn Game.keeps_scraps_of(self, before: Game) -> Bool {
+  if @phase is :lobby { return true }
+  if before.phase is :teaching and @steps_left() < before.steps_left() {
+    (every pair in before.overheard.spent { @overheard.spent.has(pair) })
+      and if @is_contest_on() { @has_dealt_after(before.overheard) }
+  } else {
+    identical(@overheard, before.overheard) and if @is_contest_on() { before.is_contest_on() }
+  }
+}
+
+// Everyone who's playing has a fair share of this scene's scraps, and nobody else has any.
+spec fn Game.has_dealt_after(self, before: Overheard) -> Bool {
+  every name: Text {
+    if @is_playing(name) {
+      @overheard.latest.get(name) is some(share)
+        and before.is_fair_share(name, share, @parrot.lessons, @first_lesson, @settings.scrap_count)
+    } else {
+      not @overheard.latest.has(name)
+    }
+  }
+}
+
 // A seat's score, and the points that it would get if the vote ended now.
 spec fn Game.earnings(self, seat: Seat) -> Int {
   seat.score + if @phase is :voting(ballot) { ballot.points(seat.name) } else { 0 }
