@@ -44,8 +44,14 @@ fn play_scene(edit players: [Player], scene: Int) {
   }
 
   for seat, edit player in players {
-    _ = player.read_past("WRITE:")
-    player.type_in(lesson(first_lesson + seat).words().list().reversed().join(" "))
+    scraps = player.read_past("WRITE:").lines().filter(row => row.contains("..."))
+    if scraps.size != 5 {
+      panic("a player overheard {scraps.size} scraps in scene {scene + 1}")
+    }
+
+    // An entry is seven words that were overheard, and five that nobody else writes.
+    own_words = lesson(first_lesson + seat).words().list().reversed().first_items(5).join(" ")
+    player.type_in("{scraps[0].replace("...", "").trim()} {own_words}")
   }
 
   for edit player in players {
@@ -60,21 +66,29 @@ fn play_scene(edit players: [Player], scene: Int) {
       panic("scene {scene + 1} has the wrong lines in its reveal")
     }
 
+    if screen.count(" overheard ") != player_count { panic("scene {scene + 1} lost a scrap") }
     player.type_in("")
   }
 }
 
 fn start_server(port: net.Port, variables: List<exec.EnvVar> = []) -> exec.Child {
   program = Env.get("PROGRAM") else panic("PROGRAM isn't set")
-  command = exec.any_program(program, ["--listen", "127.0.0.1:{port}", "--scenes", "{scene_count}"])
+  command = exec.any_program(program, [
+    "--listen",
+    "127.0.0.1:{port}",
+    "--scenes",
+    "{scene_count}",
+    "--scraps",
+    "5",
+  ])
   options = exec.Start { output: :pipe, error: :inherit, settings: variables }
   :started(server) = exec.start(command, options) else panic("the server didn't start")
   if Exec.stream(server, :output)?.next() is none { panic("the server didn't start") }
   server
 }
 
-// Ten players go through nine scenes, with lines of twelve long words. A few hundred other tables
-// are open.
+// Ten players go through nine scenes, with lines of twelve long words and five scraps each. A few
+// hundred other tables are open.
 fn play_the_largest_game(port: net.Port) {
   server = start_server(port)
   var others = List<Player>(), players = List<Player>()
