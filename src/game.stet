@@ -103,6 +103,9 @@ pub type Game {
   // Nobody can change the entry or the vote of a player who has left, even from their seat.
   claim every pub method { @keeps_handed_in(old self) }
 
+  // This scene's lessons are just those that were taught since it began.
+  claim every pub method { @keeps_scene_start_of(old self) }
+
   // Scraps are dealt as the writing begins, and at no other time.
   claim every pub method { @keeps_scraps_of(old self) }
 
@@ -241,6 +244,7 @@ fn Game.respond(edit self, name: Str, command: Command) {
   claim @names() == (old self).names()
   claim @keeps_watchers_of(old self) and @staged() == (old self).staged()
   claim identical(@overheard, old @overheard)
+  claim @keeps_scene_start_of(old self)
   claim if old @phase is :lobby and @phase is not :lobby {
     @phase is :teaching and every seat in @seats { seat.score == 0 }
   } else {
@@ -340,6 +344,7 @@ fn Game.start(edit self, name: Str) {
   claim old @phase is :lobby
     or @messages == old @messages + [Message { to: name, text: "A game is already under way." }]
   claim identical(@overheard, old @overheard)
+  claim @keeps_scene_start_of(old self)
   claim @names() == (old self).names()
   claim if old @phase is :lobby and @phase is not :lobby {
     @phase is :teaching
@@ -510,6 +515,7 @@ fn Game.awaited(self) -> List<Text> {
 fn Game.advance(edit self, now: MonotonicTime) {
   claim @keeps_earnings_of(old self) and @keeps_watchers_of(old self)
   claim @keeps_contest_of(old self) and @keeps_scraps_of(old self)
+  claim @keeps_scene_start_of(old self)
   claim @phase is :lobby or @parrot.lessons == old @parrot.lessons
   claim @phase is :lobby or every line in (old self).staged() { @staged().has(line) }
   claim if @phase is :writing(_) | :voting(_) { old @phase is not :between_scenes }
@@ -535,6 +541,7 @@ fn Game.advance(edit self, now: MonotonicTime) {
         and @timer is none)
     invariant @keeps_watchers_of(old self)
     invariant @keeps_contest_of(old self) and @keeps_scraps_of(old self)
+    invariant @keeps_scene_start_of(old self)
     invariant if @phase is :teaching { identical(self, old self) or @awaits_someone() }
     invariant if @phase is :writing(_) | :voting(_) { old @phase is not :between_scenes }
     decreases @steps_left()
@@ -551,6 +558,7 @@ fn Game.advance(edit self, now: MonotonicTime) {
 fn Game.end_phase(edit self) {
   claim @keeps_earnings_of(old self) and @keeps_watchers_of(old self)
   claim @keeps_contest_of(old self) and @keeps_scraps_of(old self)
+  claim @keeps_scene_start_of(old self)
   claim if @phase is :teaching { @awaits_someone() }
   claim if @phase is :writing(_) { old @phase is :teaching }
   claim @phase is :lobby or @names() == (old self).names()

@@ -45,6 +45,14 @@ spec fn Game.keeps_handed_in(self, before: Game) -> Bool {
   }
 }
 
+// A teaching begins with none of its own lessons, and nothing else moves where they start.
+spec fn Game.keeps_scene_start_of(self, before: Game) -> Bool {
+  is_new_scene =
+    @phase is :teaching and (before.phase is not :teaching or @steps_left() < before.steps_left())
+  @phase is :lobby
+    or @first_lesson == if is_new_scene { @parrot.lessons.size } else { before.first_lesson }
+}
+
 // What has been overheard only changes as a teaching ends, and isn't forgotten until the game ends.
 spec fn Game.keeps_scraps_of(self, before: Game) -> Bool {
   if @phase is :lobby { return true }
