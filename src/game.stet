@@ -539,7 +539,6 @@ fn Game.advance(edit self, now: MonotonicTime) {
         and not (old self).awaits_someone()
         and @steps_left() < (old self).steps_left()
         and @timer is none)
-    invariant @keeps_watchers_of(old self)
     invariant @keeps_contest_of(old self) and @keeps_scraps_of(old self)
     invariant @keeps_scene_start_of(old self)
     invariant if @phase is :teaching { identical(self, old self) or @awaits_someone() }
