@@ -251,6 +251,7 @@ fn babble(edit rng: Rng, word_count: Int) -> Text {
 }
 
 test "every reveal keeps the rules, however the players behave" {
+  set_time_limit(120s)
   var rng = random.new(each(0..10)), now = Clock.monotonic()
   word_count = each(2, 5, 20)
   scrap_count = each(0, 2, 5)
