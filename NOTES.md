@@ -1,7 +1,7 @@
 # Notes
 
 ## Open questions about the spec
-None.
+- **Should `/undo` show a line that was taught before its player dropped out and came back?** The ticket for `/undo` says that it shows which line went. But nothing tells who is behind a name, so Bob could sit down as an absent Ann and read her lessons, against rule 12. So such a line is taken back without being shown, even to the real Ann. Showing it would need an exception to rule 12.
 
 ## Rules that must always hold
 1. Every two neighboring words in a parrot line were typed side by side at this table, earlier in this game.
@@ -16,6 +16,8 @@ None.
 10. No scrap has a whole taught line inside it, and in one game I overhear at most one scrap of any line.
 11. Every scrap that I overhear was really taught, word for word, by another player in this scene.
 12. Before the reveal, nobody else is told which scraps I got. Apart from my own scraps, the others' lessons, entries and votes stay secret from me.
+13. A line that I take back leaves no mark on the word list, the scraps, the ballot or the reveal.
+14. `/undo` takes back one line at most, and never one from a teaching that has ended.
 
 ## Other rules that a player would notice
 - A name or a table is one word of up to 20 letters and digits that starts with a letter. Case doesn't tell two apart.
@@ -25,6 +27,9 @@ None.
 - "A whole line" is read strictly. A parrot line never has a whole taught line inside it, even with more words around it. It also never equals a player's entry, or a line from any ballot of the same game.
 - An entry needs only the parrot's words, and not its pairs.
 - An entry with a whole taught line inside it is refused, with no cap on tries, though that confirms a guess at a lesson.
+- While the table is teaching, `/undo` takes back the latest line that its player's name has in this scene, and shows it to them alone. That line then counts as never taught, in every rule here. Any other lesson with the same words stays.
+- If the line was taught before the player last sat down, they're told only "The parrot forgets a line that was taught before you sat down."
+- A player who was done and takes a line back is waited for again, until they have three lines or type `/done`, and everyone who's present is told so. The deadline stays, and they get no warning if it has already been given. An `/undo` that's refused changes nothing.
 - The word list is hidden while players are teaching, and empty once the game has ended.
 - Scraps are drawn once, as the writing begins, for each player who's present, even one who taught nothing. They come from this scene's lessons, even those of a teacher who has left.
 - Each of a player's scraps is drawn in turn: any line that can still give one, all equally likely however often they were taught, and then either end that's allowed. They're shown in that order. A player gets fewer only when no further scrap is allowed beside those already drawn.
