@@ -5,6 +5,7 @@ pub type Command =
   | blank
   | start
   | done
+  | undo
   | words
   | help
   | unknown
@@ -14,6 +15,7 @@ pub fn parse_command(typed: Str) -> Command {
     "" => :blank
     "/start" => :start
     "/done" => :done
+    "/undo" => :undo
     "/words" => :words
     "/help" => :help
     else => if typed.starts_with("/") { :unknown } else { :say(typed) }

@@ -300,6 +300,7 @@ fn Game.respond(edit self, name: Str, command: Command) {
     :blank => if @phase is :between_scenes { @pass(name) } else { @prompt(name) }
     :start => @start(name)
     :done => @pass(name)
+    :undo => @take_back(name)
     :words => @show_words(name)
     :help => @tell(name, screens.help(@settings.scrap_count))
     :unknown => @tell(name, "There's no such command. /help lists them.")
@@ -415,6 +416,17 @@ fn Game.teach(edit self, name: Str, typed: Str) {
   left = @lessons_left(name)
   @tell(name, "Squawk! \"{show_line(line)}\" ({lessons_per_scene - left} of {lessons_per_scene})")
   if left == 0 { @finish(name) }
+}
+
+fn Game.take_back(edit self, name: Str) {
+  if @phase is not :teaching {
+    return @tell(name, "You can only take back a line while teaching.")
+  }
+
+  at = @parrot.lessons[@first_lesson..].find_last_where(lesson => lesson.teacher == name)
+    else return @tell(name, "You have no line to take back.")
+  lesson = @parrot.edit_value(parrot => parrot.forget(@first_lesson + at))
+  @tell(name, screens.line_forgotten(lesson.line))
 }
 
 fn Game.lessons_left(self, name: Str) -> Int {

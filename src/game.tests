@@ -355,7 +355,8 @@ test "whatever anyone types, whenever they do, they get an answer" {
   _ = game.join("Di")
   _ = game.take_messages()
   name = each("Ann", "Bob", "Di")
-  typed = each("", "/done", "/start", "/words", "/help", "/what", "?", "1", "fire is my horse")
+  typed =
+    each("", "/done", "/undo", "/start", "/words", "/help", "/what", "?", "1", "fire is my horse")
   expect game.reply_to(name, typed) != ""
 }
 
@@ -633,4 +634,112 @@ test "the reveal doesn't show a scrap from an earlier scene" {
   _ = game.all_pass()
   screen = game.all_pass()
   expect screen.contains("That was Bob") and not screen.contains("overheard")
+}
+
+// Ann and Bob have just begun to teach.
+fn ready_to_teach(seed: Int = 1) -> Game {
+  var game = table_of(["Ann", "Bob"], seed: seed)
+  _ = game.type_in("Ann", "/start")
+  game
+}
+
+// Has Ann and then Bob pass, and returns what they're told at the end.
+fn Game.both_pass(edit self) -> List<Message> {
+  _ = @type_in("Ann", "/done")
+  @type_in("Bob", "/done")
+}
+
+fn words_in(screen: Str) -> Text {
+  rest = screen.cut_text("knows these words:\n").1 else panic("there's no word list")
+  rest.lines()[0].words().list().join(" ")
+}
+
+fn only_to(name: Str, text: Str) -> List<Message> { [Message { to: name, text }] }
+
+const no_line = "You have no line to take back."
+const not_teaching = "You can only take back a line while teaching."
+
+test "a mistyped lesson can be taken back in secret, and another taught in its place" {
+  var game = ready_to_teach(each(0..10))
+  _ = game.type_in("Ann", "My hrose is on fire!")
+  expect game.type_in("Ann", "/undo") == only_to("Ann", `The parrot forgets "my hrose is on fire".`)
+  expect game.reply_to("Ann", "my horse is on fire").ends_with("(1 of 3)")
+  _ = game.type_in("Bob", "the soup is getting cold")
+  screen = seen_by("Bob", game.both_pass())
+  expect words_in(screen) == "cold fire getting horse is my on soup the"
+  expect scraps_in(screen) == ["my horse is ..."] or scraps_in(screen) == ["... is on fire"]
+  expect game.reply_to("Bob", "my hrose is cold").starts_with("The parrot has never heard: hrose.")
+}
+
+test "each /undo takes back the player's latest line, and nobody else's" {
+  var game = ready_to_teach()
+  for (name, line) in [
+    ("Ann", "a b c d"),
+    ("Bob", "e f g h"),
+    ("Ann", "i j k l"),
+    ("Bob", "m n o p"),
+  ] {
+    _ = game.type_in(name, line)
+  }
+
+  expect game.reply_to("Ann", "/UNDO") == `The parrot forgets "i j k l".`
+  expect game.reply_to("Ann", "/undo") == `The parrot forgets "a b c d".`
+  expect game.reply_to("Ann", "/undo") == no_line
+  expect game.reply_to("Ann", "").starts_with("TEACH: Type 3 lines ")
+  expect game.reply_to("Bob", "").starts_with("TEACH: Type 1 line ")
+  messages = game.both_pass()
+  expect words_in(seen_by("Ann", messages)) == "e f g h m n o p"
+  expect ["Ann", "Bob"].map(name => scraps_in(seen_by(name, messages)).size) == [2, 0]
+}
+
+test "a line that's taken back stays if another player taught it, who gets all the credit" {
+  var game = ready_to_teach()
+  for name in ["Ann", "Bob"] { _ = game.type_in(name, "my horse is on fire") }
+  _ = game.type_in("Ann", "/undo")
+  messages = game.both_pass()
+  expect ["Ann", "Bob"].map(name => scraps_in(seen_by(name, messages)).size) == [1, 0]
+  expect game.reply_to("Ann", "my horse is on fire").contains("whole taught line")
+  _ = game.type_in("Ann", "on fire my horse")
+  _ = game.type_in("Bob", "/done")
+  screen = seen_by("Ann", game.both_pass())
+  expect screen.contains(" <- Bob: ") and screen.count(" <- Bob: ") == screen.count(" <- ")
+}
+
+test "a line that a player taught twice is taken back once" {
+  var game = ready_to_teach()
+  _ = game.type_in("Ann", "a b c d\na b c d\n/undo")
+  expect game.reply_to("Ann", "").starts_with("TEACH: Type 2 lines ")
+  expect words_in(seen_by("Ann", game.both_pass())) == "a b c d"
+}
+
+test "a line that was taken back can be an entry" {
+  var game = ready_to_teach()
+  _ = game.type_in("Ann", "my horse is on fire\n/undo\nmy horse is cold")
+  _ = game.type_in("Bob", "the soup is on fire")
+  _ = game.both_pass()
+  expect game.reply_to("Bob", "my horse is on fire").starts_with("Your entry is")
+}
+
+test "/undo works only while teaching, and only on this scene's lines" {
+  var game = table_of(["Ann", "Bob"])
+  expect game.type_in("Ann", "/undo") == only_to("Ann", not_teaching)
+  _ = game.type_in("Ann", "/start\na b c d")
+  _ = game.both_pass()
+  _ = game.type_in("Ann", "d c b")
+  expect game.type_in("Ann", "/undo") == only_to("Ann", not_teaching)
+  expect game.reply_to("Bob", "/done").contains("VOTE:")
+  expect game.type_in("Ann", "/undo") == only_to("Ann", not_teaching)
+  expect seen_by("Ann", game.both_pass()).contains("THE REVEAL")
+  expect game.type_in("Ann", "/undo") == only_to("Ann", not_teaching)
+
+  expect seen_by("Ann", game.both_pass()).contains("SCENE 2 OF 2")
+  expect game.type_in("Ann", "/undo") == only_to("Ann", no_line)
+  expect game.reply_to("Ann", "a b c d\n/undo").ends_with(`The parrot forgets "a b c d".`)
+  _ = game.type_in("Ann", "e f g h")
+  expect words_in(seen_by("Ann", game.both_pass())) == "a b c d e f g h"
+}
+
+test "/help lists /undo, with scraps or without" {
+  var game = table_of(["Ann"], scrap_count: each(0..6))
+  expect game.reply_to("Ann", "/help").contains("\n  /undo    take back a line")
 }

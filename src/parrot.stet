@@ -34,6 +34,13 @@ pub fn Parrot.learn(edit self, teacher: Str, line: Line) fails Objection {
   @lessons.push(Lesson { teacher, line })
 }
 
+// Leaves the parrot as if it had never had that lesson.
+pub fn Parrot.forget(edit self, at: Int) -> Lesson {
+  require 0 <= at < @lessons.size
+
+  @lessons.remove(at)
+}
+
 // The parrot doesn't learn from a ballot, but nobody may use its lines again.
 pub fn Parrot.retire(edit self, lines: [Line]) {
   claim @performed == old @performed + lines and @lessons == old @lessons

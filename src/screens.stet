@@ -21,6 +21,7 @@ pub fn help(scrap_count: ScrapCount) -> Text {
       /start   begin a game           /done    pass, or move on
       /words   the parrot's words     /help    these rules
       /quit    leave                  Enter    what do I do now?
+      /undo    take back a line
     """
 }
 
@@ -45,6 +46,8 @@ pub fn teaching_prompt(scene: Scene, lines_left: Int, scrap_count: ScrapCount) -
     It mixes lines best when they share words. Try some of: {scene.cues}
     """
 }
+
+pub fn line_forgotten(line: Line) -> Text { "The parrot forgets \"{show_line(line)}\"." }
 
 pub fn writing_prompt(known: [Text], scraps: [Scrap]) -> Text {
   """
