@@ -427,6 +427,7 @@ fn Game.take_back(edit self, name: Str) {
     else return @tell(name, "You have no line to take back.")
   lesson = @parrot.edit_value(parrot => parrot.forget(@first_lesson + at))
   @tell(name, screens.line_forgotten(lesson.line))
+  @resume(name)
 }
 
 fn Game.lessons_left(self, name: Str) -> Int {
@@ -511,6 +512,12 @@ fn Game.finish(edit self, name: Str) {
   @seat(name).is_done = true
   waiting = @awaited()
   if not waiting.is_empty() { @announce(screens.done_notice(name, waiting)) }
+}
+
+fn Game.resume(edit self, name: Str) {
+  if not @seat(name).is_done { return }
+  @seat(name).is_done = false
+  @announce(screens.resumed_notice(name, @awaited()))
 }
 
 fn Seat.is_playing(self) -> Bool { @is_here and @role is :player }

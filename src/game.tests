@@ -743,3 +743,54 @@ test "/help lists /undo, with scraps or without" {
   var game = table_of(["Ann"], scrap_count: each(0..6))
   expect game.reply_to("Ann", "/help").contains("\n  /undo    take back a line")
 }
+
+fn to_both(text: Str) -> List<Message> { only_to("Ann", text) + only_to("Bob", text) }
+
+const ann_again = "Ann is teaching again. Waiting for Ann, Bob."
+
+test "the table waits again for a player who takes back their third line" {
+  var game = ready_to_teach()
+  _ = game.type_in("Ann", "a b c d\ne f g h\ni j k l")
+  expect game.type_in("Ann", "/undo")
+    == only_to("Ann", `The parrot forgets "i j k l".`) + to_both(ann_again)
+  expect game.type_in("Bob", "/done") == to_both("Bob is done. Waiting for Ann.")
+  screen = game.reply_to("Ann", "m n o p")
+  expect screen.contains("(3 of 3)") and screen.contains("WRITE:")
+
+  // It's too late for the line that ended the teaching.
+  expect game.type_in("Ann", "/undo") == only_to("Ann", not_teaching)
+  expect words_in(game.reply_to("Ann", "/words")) == "a b c d e f g h m n o p"
+}
+
+test "a player who typed /done stays done only if there's no line to take back" {
+  var game = ready_to_teach()
+  _ = game.type_in("Ann", "a b c d\n/done")
+  expect game.type_in("Ann", "/undo")
+    == only_to("Ann", `The parrot forgets "a b c d".`) + to_both(ann_again)
+  expect game.type_in("Ann", "/done\n/undo")
+    == to_both("Ann is done. Waiting for Bob.") + only_to("Ann", no_line)
+  expect game.reply_to("Bob", "/done").contains("Nobody fed the parrot, so it sulks.")
+}
+
+test "those who are present hear once that a player is teaching again" {
+  var game = table_of(["Di", "Cy", "Bob", "Ann"])
+  _ = game.type_in("Ann", "/start")
+  _ = game.type_in("Bob", "a b c d\ne f g h\ni j k l")
+  _ = game.type_in("Cy", "/done")
+  game.leave("Ann", Clock.monotonic())
+  _ = game.take_messages()
+  told = game.type_in("Bob", "/undo\n/undo").filter(message => not message.text.contains("forgets"))
+  expect told.map(message => message.to) == ["Di", "Cy", "Bob"]
+  expect told.all(message => message.text == "Bob is teaching again. Waiting for Di, Bob.")
+}
+
+test "taking a line back doesn't put off the deadline" {
+  start = Clock.monotonic()
+  var game = ready_to_teach()
+  _ = game.type_in("Ann", "a b c d\ne f g h\ni j k l")
+  expect game.tick_at(start + 40s).map(message => message.to) == ["Bob"]
+  game.act("Ann", :undo, start + 50s)
+  _ = game.take_messages()
+  expect game.tick_at(start + 59s).is_empty()
+  expect words_in(seen_by("Ann", game.tick_at(start + 60s))) == "a b c d e f g h"
+}

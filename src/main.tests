@@ -175,6 +175,24 @@ test "players who all act at once get one ballot and one reveal, the same for ea
   })
 }
 
+test "an /undo that races the last /done either holds the teaching open, or is too late"
+    with scenarios {
+  with_server(() => {
+    names = ["Ann", "Bob"]
+    for name in names { _ = sit(name) }
+    _ = send("Ann", "/start\na b c d\ne f g h\ni j k l\n")
+    replies =
+      simulate(only: [], () => tasks.map_index(2, i => send(names[i], ["/undo\n", "/done\n"][i])))
+    is_in_time = replies[0].contains(`The parrot forgets "i j k l".`)
+    expect replies[0].contains("You can only take back a line while teaching.") == not is_in_time
+    for reply in replies { expect reply.contains("WRITE:") == not is_in_time }
+
+    if is_in_time { expect send("Ann", "/done\n").contains("WRITE:") }
+    expect send("Ann", "/words\n")
+      == "The parrot knows these words:\n  a  b  c  d  e  f  g  h{if is_in_time { "" } else { "  i  j  k  l" }}\n"
+  })
+}
+
 test "a player who stops reading doesn't hold up the others" with scenarios {
   with_server(() => {
     for name in ["Ann", "Bob"] { _ = sit(name) }

@@ -87,6 +87,10 @@ pub fn done_notice(name: Str, waiting: [Text]) -> Text {
   "{name} is done. Waiting for {waiting.join(", ")}."
 }
 
+pub fn resumed_notice(name: Str, waiting: [Text]) -> Text {
+  "{name} is teaching again. Waiting for {waiting.join(", ")}."
+}
+
 pub fn objection(reason: Objection) -> Text {
   match reason {
     :wrong_length(min_words) =>
