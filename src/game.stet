@@ -46,6 +46,8 @@ pub type Game {
   program: List<Scene> = [],  // this game's scenes, in order
   scene_number: Size = 0,     // counted from 1
   first_lesson: Size = 0,     // where this scene's lessons begin among the parrot's
+  // How many of each seat's lessons in this scene were taught before its player sat down.
+  inherited: Map<Text, Int> = Map(),
   // Every command copies the Game, and these are the only parts that grow large.
   parrot: Frozen<Parrot> = Frozen.of(Parrot()),
   overheard: Frozen<Overheard> = Frozen.of(Overheard()),
@@ -162,6 +164,7 @@ pub fn Game.join(edit self, typed_name: Str) -> Text fails SeatRefusal {
   name = @seats[at].name
   @announce("{name} sits down.")
   @seats[at].is_here = true
+  if @phase is :teaching { @inherited[name] = @lesson_count(name) }
   if @phase is :writing(_) | :voting(_) {
     @seats[at].role = if held_at is none { :watcher_in_new_seat } else { :watcher_in_held_seat }
   }
@@ -426,15 +429,30 @@ fn Game.take_back(edit self, name: Str) {
   at = @parrot.lessons[@first_lesson..].find_last_where(lesson => lesson.teacher == name)
     else return @tell(name, "You have no line to take back.")
   lesson = @parrot.edit_value(parrot => parrot.forget(@first_lesson + at))
-  @tell(name, screens.line_forgotten(lesson.line))
+
+  // Nothing shows who is behind a name, so a line that came with the seat may be another's secret.
+  count = @lesson_count(name)
+  if count < @inherited_by(name) {
+    @inherited[name] = count
+    @tell(name, screens.inherited_line_forgotten)
+  } else {
+    @tell(name, screens.line_forgotten(lesson.line))
+  }
+
   @resume(name)
 }
 
 fn Game.lessons_left(self, name: Str) -> Int {
   claim result == 3 - @taught_by(name)
 
-  lessons_per_scene - @parrot.lessons[@first_lesson..].count(lesson => lesson.teacher == name)
+  lessons_per_scene - @lesson_count(name)
 }
+
+fn Game.lesson_count(self, name: Str) -> Int {
+  @parrot.lessons[@first_lesson..].count(lesson => lesson.teacher == name)
+}
+
+fn Game.inherited_by(self, name: Str) -> Int { @inherited.get(name) else 0 }
 
 fn Game.write(edit self, name: Str, typed: Str) {
   claim @answers(
@@ -612,6 +630,7 @@ fn Game.open_scene(edit self) {
 
   @scene_number += 1
   @first_lesson = @parrot.lessons.size
+  @inherited.clear()
   @announce(@scene_heading())
   @begin(:teaching)
 }

@@ -794,3 +794,31 @@ test "taking a line back doesn't put off the deadline" {
   expect game.tick_at(start + 59s).is_empty()
   expect words_in(seen_by("Ann", game.tick_at(start + 60s))) == "a b c d e f g h"
 }
+
+const unseen_line = "The parrot forgets a line that was taught before you sat down."
+
+test "whoever takes a seat can take its lines back, but is shown only those that they taught" {
+  var game = table_of(["Ann", "Bob", "Cy"])
+  _ = game.type_in("Ann", "/start\na b c d\ne f g h")
+  game.leave("Ann", Clock.monotonic())
+  _ = game.come_back("Bob", "ANN")
+  _ = game.type_in("Ann", "i j k l")
+  expect game.reply_to("Ann", "/undo").starts_with(`The parrot forgets "i j k l".`)
+  expect game.reply_to("Ann", "/undo") == unseen_line
+  expect game.reply_to("Ann", "m n o p\n/undo").ends_with(`The parrot forgets "m n o p".`)
+  expect game.reply_to("Ann", "/undo") == unseen_line
+  expect game.reply_to("Ann", "/undo") == no_line
+  _ = game.type_in("Ann", "q r s t\n/done")
+  expect words_in(game.reply_to("Cy", "/done")) == "q r s t"
+}
+
+test "coming back hides only that seat's lines, and only for that scene" {
+  var game = ready_to_teach()
+  _ = game.type_in("Ann", "a b c d\n/done")
+  _ = game.type_in("Bob", "e f g h")
+  _ = game.come_back("Ann", "Ann")
+  expect game.reply_to("Bob", "/undo") == `The parrot forgets "e f g h".`
+  expect game.reply_to("Ann", "i j k l\n/undo").ends_with("\"i j k l\".\n{ann_again}")
+  for _ in 0..3 { _ = game.both_pass() }
+  expect game.reply_to("Ann", "m n o p\n/undo").ends_with(`The parrot forgets "m n o p".`)
+}

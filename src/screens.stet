@@ -49,6 +49,9 @@ pub fn teaching_prompt(scene: Scene, lines_left: Int, scrap_count: ScrapCount) -
 
 pub fn line_forgotten(line: Line) -> Text { "The parrot forgets \"{show_line(line)}\"." }
 
+pub const inherited_line_forgotten: Text =
+  "The parrot forgets a line that was taught before you sat down."
+
 pub fn writing_prompt(known: [Text], scraps: [Scrap]) -> Text {
   """
 
