@@ -7,8 +7,10 @@ import ./game { Game, Message, Settings }
 
 data Audience {
   scrap_count: Int,
-  lessons: List<(Text, Text)> = [],       // each teacher and line
-  first_lesson: Size = 0,                 // where this scene's begin
+  lessons: List<(Text, Text)> = [],  // each teacher and line
+  first_lesson: Size = 0,            // where this scene's begin
+  is_teaching: Bool = false,
+  fresh_counts: Map<Text, Int> = Map(),   // each player's lessons in this scene since they sat down
   scraps: Map<Text, List<Text>> = Map(),  // each player's in this scene, as they were shown
   // Lines that are alike give the same scraps, so this has every list of lines that a player's
   // scraps in this game could have come from.
@@ -33,7 +35,14 @@ fn Audience.watch(edit self, typed: Str, messages: [Message]) {
       expect not @watchers.has(to)
     }
 
-    if text.starts_with("Squawk!") { @lessons.push((to, typed)) }
+    if text.starts_with("TEACH:") { @is_teaching = true }
+    if text.contains("\nWRITE:") or text.starts_with("\nSCORES:") { @is_teaching = false }
+    if text.starts_with("Welcome") { @fresh_counts[to] = 0 }
+    if text.starts_with("Squawk!") {
+      @lessons.push((to, typed))
+      @fresh_counts.increment(to)
+    }
+
     if text.starts_with("Your entry is") { @entries[to] = typed }
     if text.starts_with("You voted for") { @votes[to] = typed.to_int() else panic("not a vote") }
     if text.contains("knows these words:") { @check_word_list(text.cut_text(heading).0) }
@@ -61,6 +70,7 @@ fn Audience.watch(edit self, typed: Str, messages: [Message]) {
       }
 
       @first_lesson = @lessons.size
+      @fresh_counts.clear()
       @scraps.clear()
       @entries.clear()
       @ballots.clear()
@@ -69,6 +79,24 @@ fn Audience.watch(edit self, typed: Str, messages: [Message]) {
       @is_writing_or_voting = false
     }
   }
+}
+
+// Returns the answer that /undo has to get.
+fn Audience.undo(edit self, name: Str) -> Text {
+  if not @is_teaching { return "You can only take back a line while teaching." }
+  for at in reverse @first_lesson..@lessons.size {
+    if @lessons[at].0 != name { continue }
+    (_, line) = @lessons.remove(at)
+    edit fresh_count = @fresh_counts.get_or_insert(name, 0)
+    if fresh_count == 0 {
+      return "The parrot forgets a line that was taught before you sat down."
+    }
+
+    fresh_count -= 1
+    return "The parrot forgets \"{line}\"."
+  }
+
+  "You have no line to take back."
 }
 
 fn has_words(line: Str, part: Str) -> Bool { " {line} ".contains(" {part} ") }
@@ -239,13 +267,14 @@ fn Audience.check_line(edit self, line: Str, is_entry: Bool) {
 
 // There are few words, so that lines often cross and players often write the same one.
 fn babble(edit rng: Rng, word_count: Int) -> Text {
-  match rng.below(12) {
+  match rng.below(13) {
     0 => "/start"
     1 => "/done"
     2 => if rng.chance(0.8) { "" } else { "/words" }
     3..=7 => "{rng.below(8)}"
     8 if rng.chance(0.5) =>
       List.filled_by(6 + rng.below(7), _ => "w{rng.below(word_count)}").join(" ")
+    12 => "/undo"
     else => List.filled_by(3 + rng.below(3), _ => "w{rng.below(word_count)}").join(" ")
   }
 }
@@ -261,6 +290,7 @@ test "every reveal keeps the rules, however the players behave" {
   for _ in 0..1500 {
     name = names[rng.below(names.size)]
     typed = babble(edit rng, word_count)
+    var undo_answer: Text? = none
     if present.add(name) {
       _ = game.join(name)
     } else if name != "Ann" and rng.chance(0.05) {
@@ -268,12 +298,14 @@ test "every reveal keeps the rules, however the players behave" {
       game.leave(name, now)
     } else if present.has("Ann") {
       game.act(name, parse_command(typed), now)
+      if typed == "/undo" { undo_answer = audience.undo(name) }
     }
 
     now += 2s
     game.tick(now)
     messages = game.take_messages()
     expect messages.all(message => present.has(message.to))
+    if undo_answer is some(text) { expect messages[0] == Message { to: name, text } }
     audience.watch(typed, messages)
   }
 

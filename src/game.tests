@@ -822,3 +822,41 @@ test "coming back hides only that seat's lines, and only for that scene" {
   for _ in 0..3 { _ = game.both_pass() }
   expect game.reply_to("Ann", "m n o p\n/undo").ends_with(`The parrot forgets "m n o p".`)
 }
+
+// There are few words, so lines are often taught twice, or have another inside them.
+fn some_line(edit rng: Rng, words: [Str]) -> Text {
+  List.filled_by(4 + rng.below(3), _ => words[rng.below(words.size)]).join(" ")
+}
+
+// In the second game, players also teach lines that they take back after others have taught theirs.
+test "a game goes on just as if the lines that were taken back had never been taught" (seed: Int) {
+  names = ["Ann", "Bob", "Cy"]
+  var plain = table_of(names, seed: seed), mended = table_of(names, seed: seed)
+  var rng = random.stream(seed, 1)
+  expect plain.type_in("Ann", "/start") == mended.type_in("Ann", "/start")
+  for _ in 0..2 {
+    for teacher in ["Ann", "Bob", "Cy", "Bob", "Ann"] {
+      line = some_line(edit rng, ["a", "b", "c"])
+      mistaken = names.filter(name => name != teacher and rng.chance(0.5))
+      for name in mistaken {
+        typed = if rng.chance(0.3) { copy line } else { some_line(edit rng, ["a", "b", "oops"]) }
+        _ = mended.type_in(name, typed)
+      }
+
+      expect plain.type_in(teacher, line) == mended.type_in(teacher, line)
+      for name in mistaken { _ = mended.type_in(name, "/undo") }
+    }
+
+    // Ann writes an entry, and the rest is passes, until the next teaching or the curtain.
+    for name in names {
+      expect plain.type_in(name, "/done") == mended.type_in(name, "/done")
+    }
+
+    entry = some_line(edit rng, ["a", "b", "c"])
+    expect plain.type_in("Ann", entry) == mended.type_in("Ann", entry)
+    while plain.phase is not :teaching | :lobby {
+      name = plain.awaited()[0]
+      expect plain.type_in(name, "/done") == mended.type_in(name, "/done")
+    }
+  }
+}

@@ -117,15 +117,22 @@ fn some_lesson(edit rng: Rng, scene: Int, may_be_short: Bool) -> Text {
 }
 
 // If lessons are the secret, the worlds agree only on who taught all three, and on the word list
-// once the last lesson is in.
+// once the last lesson is in. The others' lines that are taken back always differ.
 fn Worlds.teach(edit self, scene: Int, is_secret: Bool) {
   for name in ["Ann"] + others {
+    if @rng.chance(0.5) {
+      @type_in(name, "oops a b c", if name == "Ann" { "oops a b c" } else { "oops d e f g" })
+      @type_in(name, "/undo", "/undo")
+    }
+
     count = @rng.below(4)
     for _ in 0..count {
       first = some_lesson(edit @rng, scene, count < 3)
       second = some_lesson(edit @rng, scene, count < 3)
       @type_in(name, first, if is_secret and name != "Ann" { second } else { first })
     }
+
+    if count == 3 and @rng.chance(0.3) { @type_in(name, "/undo", "/undo") }
   }
 
   first = scene_words(scene).join(" ")
@@ -249,4 +256,21 @@ test "before the reveal, nothing tells whoever takes Ann's seat what it handed i
   if leaves_while_writing { expect worlds.end_step().contains("VOTE:") }
   for number in 0..9 { worlds.type_in("Ann", "{number}", "{number}") }
   expect worlds.end_step().ends_with("THE REVEAL")
+}
+
+test "nothing tells whoever takes Ann's seat during the teaching what it taught" (seed: Int) {
+  var worlds = Worlds(seed, 3), rng = random.stream(seed, 2)
+  count = each(1..4)
+  now = worlds.now
+  for edit game in worlds.games {
+    for _ in 0..count { game.act("Ann", :say(some_lesson(edit rng, 0, false)), now) }
+    game.leave("Ann", now)
+    _ = game.take_messages()
+    _ = game.join("Ann")
+  }
+
+  for _ in 0..10 {
+    typed = if rng.chance(0.7) { "/undo" } else { some_lesson(edit rng, 0, false) }
+    worlds.type_in("Ann", typed, typed)
+  }
 }

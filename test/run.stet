@@ -40,6 +40,12 @@ fn play_scene(edit players: [Player], scene: Int) {
   first_lesson = scene * player_count * 3
   for seat, edit player in players {
     _ = player.read_past("TEACH:")
+    for turn in 0..2 { player.type_in(lesson(1000 + turn)) }
+    for turn in reverse 0..2 {
+      player.type_in("/undo")
+      _ = player.read_past("The parrot forgets \"{lesson(1000 + turn)}\".")
+    }
+
     for turn in 0..3 { player.type_in(lesson(first_lesson + seat * 3 + turn)) }
   }
 
@@ -87,8 +93,8 @@ fn start_server(port: net.Port, variables: List<exec.EnvVar> = []) -> exec.Child
   server
 }
 
-// Ten players go through nine scenes, with lines of twelve long words and five scraps each. A few
-// hundred other tables are open.
+// Ten players go through nine scenes, with lines of twelve long words and five scraps each. They
+// take two lines back in every scene. A few hundred other tables are open.
 fn play_the_largest_game(port: net.Port) {
   server = start_server(port)
   var others = List<Player>(), players = List<Player>()
