@@ -205,7 +205,7 @@ fn Game.free_empty_seats(edit self) { @seats.retain(seat => seat.is_here) }
 fn Game.present(self) -> List<Text> { @seats.filter(seat => seat.is_here).map(seat => seat.name) }
 
 pub fn Game.act(edit self, name: Str, command: Command, now: MonotonicTime) {
-  // A lesson is a line that its teacher typed while teaching, in this game.
+  // A lesson is a line that its teacher typed while teaching, in this game, and hasn't taken back.
   claim if old @phase is :lobby and @phase is not :lobby {
     @parrot.lessons.is_empty() and @parrot.performed.is_empty()
   }
@@ -216,6 +216,25 @@ pub fn Game.act(edit self, name: Str, command: Command, now: MonotonicTime) {
       and command is :say(typed)
       and @parrot.lessons
         == old @parrot.lessons + [Lesson { teacher: name, line: parse_line(typed) }])
+    or (old @phase is :teaching and command is :undo and @lacks_latest_line_of(old self, name))
+
+  claim if command is :undo and (old self).is_settled() { @is_after_undo(old self, name) }
+
+  // /undo costs one lesson at most, and never another player's, or one from a teaching that's over.
+  claim if command is :undo and @phase is not :lobby {
+    closed_count = if old @phase is :teaching {
+      old @first_lesson
+    } else {
+      old @parrot.lessons.size
+    }
+
+    @parrot.lessons.size >= old @parrot.lessons.size - 1
+      and @parrot.lessons.first_items(closed_count)
+        == (old @parrot.lessons).first_items(closed_count)
+      and every lesson in old @parrot.lessons {
+        lesson.teacher == name or @parrot.lessons.has(lesson)
+      }
+  }
 
   // What `respond` leaves a player with is what they keep, even if the vote now ends.
   claim @keeps_earnings_of((old self).after_response(name, command))
@@ -263,9 +282,11 @@ fn Game.respond(edit self, name: Str, command: Command) {
   claim if old @phase is not :lobby {
     every at, seat in @seats {
       was = (old @seats)[at]
-      seat == was or (was.name == name and seat == Seat { ..was, is_done: true })
+      seat == was or (was.name == name and seat == Seat { ..was, is_done: command is not :undo })
     }
   }
+
+  claim if command is :undo { @is_after_undo(old self, name) }
 
   claim if command is :done and old @phase is not :lobby {
     @awaits_someone() == (old self).awaits_someone_but(name)
@@ -405,30 +426,69 @@ fn Game.teach(edit self, name: Str, typed: Str) {
   claim @taught_by(name) == (old self).taught_by(name) + if is_taught { 1 } else { 0 }
   claim @seats
     == if is_taught and @taught_by(name) == 3 { finished(old @seats, name) } else { old @seats }
+  claim @lessons_by(name)
+    == (old self).lessons_by(name)
+      + if is_taught { [Lesson { teacher: name, line: parse_line(typed) }] } else { [] }
+  claim @answers(
+    old self,
+    name,
+    if is_taught {
+      screens.lesson_accepted(parse_line(typed), @lessons_left(name))
+    } else if (old self).taught_by(name) == 3 {
+      screens.enough_lessons
+    } else {
+      screens.objection(:wrong_length(4))
+    },
+  )
   claim @keeps_command_private(old self, name)
 
-  if @lessons_left(name) == 0 {
-    return @tell(name, "The parrot has had enough from you for this scene.")
-  }
-
+  if @lessons_left(name) == 0 { return @tell(name, screens.enough_lessons) }
   line = parse_line(typed)
   @parrot.edit_value(parrot => parrot.learn(name, line)) catch reason {
     return @tell(name, screens.objection(reason))
   }
 
+  proof learning_adds_one(old @parrot.lessons, @parrot.lessons, @first_lesson, Lesson {
+    teacher: name,
+    line,
+  })
+
   left = @lessons_left(name)
-  @tell(name, "Squawk! \"{show_line(line)}\" ({lessons_per_scene - left} of {lessons_per_scene})")
+  @tell(name, screens.lesson_accepted(line, left))
   if left == 0 { @finish(name) }
 }
 
 fn Game.take_back(edit self, name: Str) {
-  if @phase is not :teaching {
+  claim @is_after_undo(old self, name)
+  claim @answers(old self, name, (old self).undo_reply(name))
+  claim if (old self).can_take_back(name) {
+    count = (old self).taught_by(name) - 1
+    @taught_by(name) == count
+      and @lessons_by(name) == (old self).lessons_by(name)[..count]
+      and @inherited_by(name) == min((old self).inherited_by(name), count)
+  }
+
+  claim @keeps_command_private(old self, name)
+
+  if @phase is not :teaching or not @seat(name).is_playing() {
     return @tell(name, "You can only take back a line while teaching.")
   }
 
   at = @parrot.lessons[@first_lesson..].find_last_where(lesson => lesson.teacher == name)
     else return @tell(name, "You have no line to take back.")
   lesson = @parrot.edit_value(parrot => parrot.forget(@first_lesson + at))
+  prove @lacks_latest_line_of(old self, name)
+  prove every other: Text {
+    (old self).lessons_by(other) == @lessons_by(other) + if other == name { [lesson] } else { [] }
+  } by {
+    forgetting_drops_one(
+      old @parrot.lessons,
+      @parrot.lessons,
+      @first_lesson,
+      @first_lesson + at,
+      other,
+    )
+  }
 
   // Nothing shows who is behind a name, so a line that came with the seat may be another's secret.
   count = @lesson_count(name)
@@ -449,6 +509,8 @@ fn Game.lessons_left(self, name: Str) -> Int {
 }
 
 fn Game.lesson_count(self, name: Str) -> Int {
+  claim result == @taught_by(name)
+
   @parrot.lessons[@first_lesson..].count(lesson => lesson.teacher == name)
 }
 
@@ -533,6 +595,11 @@ fn Game.finish(edit self, name: Str) {
 }
 
 fn Game.resume(edit self, name: Str) {
+  proved require @is_playing(name)
+  claim @seats == resumed(old @seats, name)
+  claim @messages == old @messages + if @seats != old @seats { @done_notices(name) } else { [] }
+  claim identical(self, Game { ..old self, seats: @seats, messages: @messages })
+
   if not @seat(name).is_done { return }
   @seat(name).is_done = false
   @announce(screens.resumed_notice(name, @awaited()))

@@ -37,6 +37,8 @@ pub fn Parrot.learn(edit self, teacher: Str, line: Line) fails Objection {
 // Leaves the parrot as if it had never had that lesson.
 pub fn Parrot.forget(edit self, at: Int) -> Lesson {
   require 0 <= at < @lessons.size
+  claim result == (old @lessons)[at] and @lessons == (old @lessons)[..at] + (old @lessons)[at + 1..]
+  claim @performed == old @performed
 
   @lessons.remove(at)
 }

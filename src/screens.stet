@@ -47,6 +47,12 @@ pub fn teaching_prompt(scene: Scene, lines_left: Int, scrap_count: ScrapCount) -
     """
 }
 
+pub fn lesson_accepted(line: Line, lines_left: Int) -> Text {
+  "Squawk! \"{show_line(line)}\" ({lessons_per_scene - lines_left} of {lessons_per_scene})"
+}
+
+pub const enough_lessons: Text = "The parrot has had enough from you for this scene."
+
 pub fn line_forgotten(line: Line) -> Text { "The parrot forgets \"{show_line(line)}\"." }
 
 pub const inherited_line_forgotten: Text =

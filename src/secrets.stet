@@ -4,9 +4,10 @@
 part of game
 
 // The games agree on all that the viewer may know, and on what the viewer has been sent. They may
-// differ in the lessons, in the others' entries and scraps, in where the viewer's scraps came from,
-// in every vote, and in their random numbers. Unless the viewer is playing, they may differ in the
-// entry and the scraps of the viewer's own seat too.
+// differ in every lesson but those that the viewer has taught in this teaching since sitting down,
+// in the others' entries and scraps, in where the viewer's scraps came from, in every vote, and in
+// their random numbers. Unless the viewer is playing, they may differ in all the lessons, the entry
+// and the scraps of the viewer's own seat too.
 spec fn Game.looks_like(self, other: Game, viewer: Text) -> Bool {
   @sent_to(viewer) == other.sent_to(viewer)
     and @settings == other.settings
@@ -17,7 +18,9 @@ spec fn Game.looks_like(self, other: Game, viewer: Text) -> Bool {
     and @parrot.performed == other.parrot.performed
     and match @phase {
       :lobby | :between_scenes => false
-      :teaching => other.phase is :teaching and @taught_by(viewer) == other.taught_by(viewer)
+      :teaching => other.phase is :teaching
+        and @taught_by(viewer) == other.taught_by(viewer)
+        and if @is_playing(viewer) { @shares_own_lessons_with(other, viewer) }
       :writing(_) => other.phase is :writing(_)
         and if @is_playing(viewer) {
           @overheard.scraps_of(viewer) == other.overheard.scraps_of(viewer)
@@ -34,10 +37,65 @@ spec fn Game.sent_to(self, viewer: Text) -> [Message] {
 
 spec fn Game.taught_by(self, name: Str) -> Int {
   if @first_lesson > @parrot.lessons.size { return -1 }
-  @parrot.lessons[@first_lesson..].count(lesson => lesson.teacher == name)
+  @lessons_by(name).size
 }
 
-// All that the others hear of a command is that its player is done.
+spec fn Game.lessons_by(self, name: Str) -> [Lesson] {
+  taught_since(@parrot.lessons, @first_lesson, name)
+}
+
+spec fn taught_since(lessons: [Lesson], first: Size, name: Str) -> [Lesson] {
+  opaque
+  if first > lessons.size { return [] }
+  lessons[first..].filter(lesson => lesson.teacher == name)
+}
+
+proof fn learning_adds_one(before: [Lesson], after: [Lesson], first: Size, added: Lesson) {
+  require first <= before.size and after == before + [added]
+  claim every name: Text {
+    taught_since(after, first, name)
+      == taught_since(before, first, name) + if name == added.teacher { [added] } else { [] }
+  }
+
+  prove after[first..] == before[first..] + [added]
+}
+
+proof fn forgetting_drops_one(before: [Lesson], after: [Lesson], first: Size, at: Int, name: Str) {
+  require first <= at < before.size and after == before[..at] + before[at + 1..]
+  require before[at].teacher != name
+    or every later in at + 1..before.size { before[later].teacher != name }
+  claim taught_since(before, first, name)
+    == taught_since(after, first, name) + if name == before[at].teacher { [before[at]] } else { [] }
+
+  prove before[first..] == before[first..at] + [before[at]] + before[at + 1..]
+  prove after[first..] == before[first..at] + before[at + 1..]
+
+  filter_join(before[first..at], [before[at]], lesson => lesson.teacher == name)
+  filter_join(before[first..at] + [before[at]], before[at + 1..], lesson => lesson.teacher == name)
+  filter_join(before[first..at], before[at + 1..], lesson => lesson.teacher == name)
+  if name == before[at].teacher {
+    filter_none(before[at + 1..], lesson => lesson.teacher == name)
+  }
+}
+
+// The viewer has taught the same lines in this scene since they sat down.
+spec fn Game.shares_own_lessons_with(self, other: Game, viewer: Text) -> Bool {
+  @inherited_by(viewer) == other.inherited_by(viewer) and every at, lesson in @lessons_by(viewer) {
+    at < @inherited_by(viewer) or other.lessons_by(viewer).get(at) == lesson
+  }
+}
+
+spec fn Game.undo_reply(self, name: Str) -> Text {
+  if @phase is not :teaching or not @is_playing(name) {
+    return "You can only take back a line while teaching."
+  }
+
+  lesson = @lessons_by(name).last() else return "You have no line to take back."
+  if @taught_by(name) <= @inherited_by(name) { return screens.inherited_line_forgotten }
+  screens.line_forgotten(lesson.line)
+}
+
+// All that the others hear of a command is that its player is done, or no longer is.
 spec fn Game.keeps_command_private(self, before: Game, name: Str) -> Bool {
   notices = if @seats != before.seats { @done_notices(name) } else { [] }
   identical(self, Game {
@@ -45,26 +103,36 @@ spec fn Game.keeps_command_private(self, before: Game, name: Str) -> Bool {
     seats: @seats,
     phase: @phase,
     parrot: @parrot,
+    inherited: @inherited,
     messages: @messages,
   })
     and @parrot.performed == before.parrot.performed
     and every viewer: Text {
       viewer == name
         or (@taught_by(viewer) == before.taught_by(viewer)
+          and @lessons_by(viewer) == before.lessons_by(viewer)
+          and @inherited_by(viewer) == before.inherited_by(viewer)
           and @sent_to(viewer)
             == before.sent_to(viewer) + notices.filter(message => message.to == viewer))
     }
 }
 
-// The player gets this reply, and the table hears if they're now done.
+// The player gets this reply, and the table hears if they're now done, or no longer are.
 spec fn Game.answers(self, before: Game, name: Str, reply: Text) -> Bool {
   notices = if @seats != before.seats { @done_notices(name) } else { [] }
   @messages == before.messages + [Message { to: name, text: reply }] + notices
 }
 
 spec fn Game.done_notices(self, name: Str) -> [Message] {
+  opaque
   if not @awaits_someone() { return [] }
-  @present().map(to => Message { to, text: screens.done_notice(name, @awaited()) })
+  text = if @seats.any(seat => seat.name == name and seat.is_done) {
+    screens.done_notice(name, @awaited())
+  } else {
+    screens.resumed_notice(name, @awaited())
+  }
+
+  @present().map(to => Message { to, text })
 }
 
 // While players are teaching, even the word list is a secret.
@@ -106,6 +174,7 @@ pub fn own_lessons_keep_secrets(
   prove a.is_playing(viewer) == b.is_playing(viewer)
   a.respond(viewer, :say(typed))
   b.respond(viewer, :say(typed))
+  prove a.taught_by(viewer) == b.taught_by(viewer)
   prove a.seats == b.seats
   prove a.done_notices(viewer) == b.done_notices(viewer)
   prove a.messages == b.messages
@@ -153,7 +222,21 @@ pub fn own_votes_keep_secrets(
   proof_only(a.looks_like(b, viewer))
 }
 
-// This covers whatever the three above don't.
+pub fn own_undoing_keeps_secrets(edit a: Game, edit b: Game, viewer: Text) -> ProofOnly<Bool> {
+  proved require a.looks_like(b, viewer) and a.messages == b.messages
+  claim result
+
+  prove a.is_playing(viewer) == b.is_playing(viewer)
+  prove a.undo_reply(viewer) == b.undo_reply(viewer)
+  a.respond(viewer, :undo)
+  b.respond(viewer, :undo)
+  prove a.seats == b.seats
+  prove a.done_notices(viewer) == b.done_notices(viewer)
+  prove a.messages == b.messages
+  proof_only(a.looks_like(b, viewer))
+}
+
+// This covers whatever the four above don't.
 pub fn own_commands_keep_secrets(
   edit a: Game,
   edit b: Game,
@@ -161,6 +244,7 @@ pub fn own_commands_keep_secrets(
   command: Command,
 ) -> ProofOnly<Bool> {
   proved require a.looks_like(b, viewer) and a.messages == b.messages
+  proved require command is not :undo
   proved require command is not :say(_) or not a.is_playing(viewer)
   claim result
 

@@ -167,3 +167,40 @@ spec fn finished(seats: [Seat], name: Str) -> [Seat] {
     seat
   })
 }
+
+spec fn resumed(seats: [Seat], name: Str) -> [Seat] {
+  opaque
+  seats.map(seat => if seat.name == name { Seat { ..seat, is_done: false } } else { seat })
+}
+
+spec fn Game.can_take_back(self, name: Str) -> Bool {
+  @phase is :teaching and @is_playing(name) and @taught_by(name) > 0
+}
+
+// The player's latest lesson of this scene is gone, and the rest are in the same order.
+spec fn Game.lacks_latest_line_of(self, before: Game, name: Str) -> Bool {
+  lessons = before.parrot.lessons
+  any at in before.first_lesson..lessons.size {
+    lessons[at].teacher == name
+      and (every later in at + 1..lessons.size { lessons[later].teacher != name })
+      and @parrot.lessons == lessons[..at] + lessons[at + 1..]
+  }
+}
+
+// Either a line has gone and the table waits for its player, or nothing has changed.
+spec fn Game.is_after_undo(self, before: Game, name: Str) -> Bool {
+  if not before.can_take_back(name) {
+    return identical(self, Game { ..before, messages: @messages })
+  }
+
+  @lacks_latest_line_of(before, name)
+    and @parrot.performed == before.parrot.performed
+    and @seats == resumed(before.seats, name)
+    and identical(self, Game {
+      ..before,
+      seats: @seats,
+      parrot: @parrot,
+      inherited: @inherited,
+      messages: @messages,
+    })
+}
