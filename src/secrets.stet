@@ -56,8 +56,6 @@ proof fn learning_adds_one(before: [Lesson], after: [Lesson], first: Size, added
     taught_since(after, first, name)
       == taught_since(before, first, name) + if name == added.teacher { [added] } else { [] }
   }
-
-  prove after[first..] == before[first..] + [added]
 }
 
 proof fn forgetting_drops_one(before: [Lesson], after: [Lesson], first: Size, at: Int, name: Str) {
@@ -67,11 +65,6 @@ proof fn forgetting_drops_one(before: [Lesson], after: [Lesson], first: Size, at
   claim taught_since(before, first, name)
     == taught_since(after, first, name) + if name == before[at].teacher { [before[at]] } else { [] }
 
-  prove before[first..] == before[first..at] + [before[at]] + before[at + 1..]
-  prove after[first..] == before[first..at] + before[at + 1..]
-
-  filter_join(before[first..at], [before[at]], lesson => lesson.teacher == name)
-  filter_join(before[first..at] + [before[at]], before[at + 1..], lesson => lesson.teacher == name)
   filter_join(before[first..at], before[at + 1..], lesson => lesson.teacher == name)
   if name == before[at].teacher {
     filter_none(before[at + 1..], lesson => lesson.teacher == name)
@@ -274,6 +267,9 @@ pub fn joining_keeps_secrets(
   prove first == second
   prove a.seats == b.seats
   prove if first is :refused(_) { a.messages == b.messages }
+
+  // Whoever sits down during a contest only watches, so their prompt has none of the seat's
+  // secrets.
   prove if first is :seated(who) and a.is_contest_on() { not a.is_playing(who) }
   prove if first is :seated(who) and who == viewer { a.request(who) == b.request(who) }
   prove if first is :seated(who) and who == viewer { a.messages == b.messages }
