@@ -36,3 +36,38 @@ README.md or NOTES.md allows each of these. I tried them all, and each could hur
 - **Lessons can be found out before the reveal.** Two listeners got "i demand a nicer ..." and "... nicer boat to sink", which is the whole line, and one person can be both with two connections. A refused entry also confirms a guess, with no cap on tries.
 - **The limit of 256 bytes binds players, but not the parrot.** In Hindi, an entry of eight known words (277 bytes) got "That line is too long.", while the parrot put nine words (308 bytes) on a ballot, which gives that line away. Should the limit be higher, or bind both?
 - **A scene can lose its vote while the parrot still has a line.** With the one lesson "my horse is on fire", and the entries "my horse is", "horse is on", "is on fire" and "my horse is on", it could "think of nothing new to say". "horse is on fire" was allowed.
+
+## 2027-01-09, at a2e45f2
+
+The code is the same as in the review above, so its three bugs stand. I looked where it didn't, with the built server over real sockets.
+
+- Outages: 56 of them, from 25 to 55 seconds long, in quiet and with news on its way. `slow/outages.py` passes.
+- Load: a full server, 20,000 connections cut off at random points, 4,000 tables running out of time together, and 120 nine-scene games on the same ten connections. No seat was left stuck, and memory leveled off. The slowest ballot took 0.12 s, and a table that flooded itself delayed another by at most 0.03 s.
+- Chance: over 3,000 games, the places on the ballot, the scraps and the scenes came out about even.
+- Text: 37,000 characters, each put in a lesson whose words were then typed back unchanged. Also names and lessons that look like HTTP, odd votes, a half-closed connection, and a restart on the same port.
+
+Nothing panicked.
+
+### Bugs, worst first
+
+**1. An outage of 35 seconds can end a connection, and cost its player the scene.**
+- Input: Ann, Bob and Cy reach the writing. Bob thinks for 19 seconds, and then his network drops for 35, cut as `lose_network` does in slow/outages.py. Nobody types meanwhile.
+- Right answer: Bob stays, and can hand in his entry. NOTES.md says that "An outage of over a minute may end it", and this one is well short of that.
+- What happened: about eight seconds after his network was back, the table was told "Bob has left.", and his connection was reset. He came back as a watcher, with no entry and no vote in that scene. It was the same with a 40-second outage after 15 seconds of quiet, and a 45-second one after 10. Every outage of 25 or 30 seconds was survived, and just one of the eight that lasted 55.
+
+**2. The word list isn't in alphabetical order if its words have accents.** This one is small.
+- Input: teach `un éclair à la vanille` and `le zèbre est à moi`.
+- Right answer: "à éclair est la le moi un vanille zèbre". README.md says that everyone sees the words "in alphabetical order", and a writer who looks for "éclair" under E should find it.
+- What happened: "est la le moi un vanille zèbre à éclair". Likewise, "übe" came after "zu", and the Ukrainian "є" and "і" after "я".
+
+### For the owner to decide
+
+README.md or NOTES.md allows each of these, or doesn't rule it out. I tried them all, and each could hurt a player.
+
+- **A `/done` that comes a moment late passes the next step.** Bob's third lesson ended the teaching, and the `/done` that he typed after it passed the writing. Ann's entry then opened the vote, with no line of his. Should `/done` be ignored just after a step begins?
+- **One silent player makes every step take its full time.** With `--time 3s`, an idle Cy made all 11 steps of a game run out, which would be 33 minutes at the usual limit. A stranger can do this, and nobody can remove them. Should the table stop waiting for someone who has missed a step?
+- **Idle seats can keep the server full, and a held seat is no ticket back in.** With room for 64 (`STET_MEMORY=64M`), one loopback address took every free place at tables of one, and a seated connection has no idle limit. Bob dropped out of his game, lost his place to it, and got "The theater is full." Should idle lobbies be closed?
+- **Memory can run out before the server is full.** At that same limit, I left one connection at each of 47 tables in scene 9 of the largest game, with lessons in Devanagari that nearly filled the line. In each of the next three such games, a seated player's connection was reset. A small game carried on. Should the room that's allowed for a connection cover a whole table?
+- **A player whose network changes is locked out by their own name.** Bob's old connection went dead, and his new one got "Someone at that table already has that name.", with no hint to wait. The name came free after 62 seconds, a third of a step. Should the message say so?
+- **A second connection can vote for its owner's entry.** Playing as both Ann and Cy, I gave Ann 3 points and the win. Is that acceptable on a public server?
+- **Two ordinary spellings still make different words.** After the Turkish lesson `Işık bu gece yandı`, an entry was refused for `ışık`, as the parrot had learned "işık". And `don＇t`, with the full-width apostrophe (U+FF07), is taught as "don t", so `don't` is refused. Rule 9 in NOTES.md covers any apostrophe, but its list leaves this one out. Should either count as the same word?
