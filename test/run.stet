@@ -2,6 +2,7 @@
 import exec
 import net
 import settings
+import tasks
 import unix
 
 const player_count = 10
@@ -141,8 +142,53 @@ fn overfill_the_theater(port: net.Port) {
   _ = exec.stop(server, :term, 10s)
 }
 
+// Reads for a while at 1 Mbit/s, which is 8us a byte.
+fn Player.read_slowly(self, time: Duration) -> Text {
+  end = Clock.monotonic() + time
+  var screen = List<u8>()
+  while Clock.monotonic() < end {
+    var piece = List<u8>()
+    if Net.read_some(@socket, edit piece, 1250) is not :ok(_) { panic("a reader was disconnected") }
+    screen.extend(piece)
+    _ = tasks.sleep(max(8us * piece.size, 1ms))
+  }
+
+  screen.utf8_lossy()
+}
+
+// Ann floods the table, and reads her replies. Bob and Cy read slowly, and Bob still gets an
+// answer.
+fn flood_the_table(port: net.Port) {
+  server = start_server(port)
+  (ann, bob, cy) = (sit(port, "Ann", "globe"), sit(port, "Bob", "globe"), sit(port, "Cy", "globe"))
+  bob.type_in("/start\nthe soup is getting cold")
+  flood = "a b c d\n/done\n/undo\n".repeat(100_000)
+  (_, _, bobs, cys) = tasks.all(
+    () => tasks.limit_waits(7s, () => Net.write(ann.socket, flood)),
+    () => tasks.limit_waits(7s, () => {
+      var replies = List<u8>()
+      while Net.read(ann.socket, edit replies, 65_536) is :ok(_) { replies.clear() }
+    }),
+    () => {
+      before = bob.read_slowly(5s)
+      bob.type_in("/undo")
+      before + bob.read_slowly(2s)
+    },
+    () => cy.read_slowly(7s),
+  )
+
+  if not cys.contains("Ann is teaching again.") { panic("there was no flood") }
+  if bobs.contains("has left") or cys.contains("has left") { panic("a flood threw someone out") }
+  if not bobs.contains(`The parrot forgets "the soup is getting cold".`) {
+    panic("Bob's /undo got no answer during a flood")
+  }
+
+  _ = exec.stop(server, :term, 10s)
+}
+
 fn main() {
   port = settings.port("PORT") else panic("PORT isn't set")
   play_the_largest_game(port)
   overfill_the_theater(port + 1)
+  flood_the_table(port + 2)
 }
