@@ -1,5 +1,6 @@
 // These tests run the real main on a simulated network and clock, so a wait takes no time and a
 // race can be repeated.
+import random
 import tasks
 import server/scenarios { checkpoint, close, send_sigterm, wait, write_bytes, write_bytes_until }
 
@@ -216,6 +217,54 @@ test "a player who falls too far behind is told so, and can connect again" with 
 
     expect receive("Bob").ends_with("You fell too far behind. Please connect again.\n")
     expect send("again", "Bob\nglobe\n").contains("Welcome, Bob!")
+  })
+}
+
+// These are as long as a name can be, in bytes, so that notices are too.
+fn long_name(number: Int) -> Text { "{"𐐀".repeat(19)}{"𐐁𐐂𐐃𐐄𐐅𐐆𐐇𐐈𐐉𐐊".char_list()[number]}" }
+
+// Flooders each sit down, type a routine 100 times, quit and come straight back, until `end`. Work
+// takes no time here, so they also stop after some thousands of lines.
+fn flood(routine: Str, flooder_count: Int, patience: Duration, end: MonotonicTime) {
+  _ = tasks.map_index(flooder_count, number => {
+    visit = "{long_name(number)}\nglobe\n{routine.repeat(100)}/quit\n"
+    for _ in 0..=3000 / flooder_count / visit.count("\n") {
+      if Clock.monotonic() >= end { break }
+      _ = write_bytes_until("flooder{number}", visit, patience, _ => false)
+      close("flooder{number}")
+    }
+  })
+}
+
+const moves: List<Text> = ["a b c d", "c b a", "1", "", "/start", "/done", "/undo", "/words"]
+
+test "whatever the others do, a player who reads at 1 Mbit/s keeps up" with scenarios {
+  set_time_limit(120s)
+  var rng = random.new(each(0..2))
+  routine = rng.sample(moves, each(0, 3, moves.size)).map(typed => "{typed}\n").join("")
+  with_server(() => {
+    for name in ["Ann", "Bob"] { _ = sit(name) }
+
+    // The flood comes in the lobby, the teaching, the writing or the vote.
+    for typed in ["/start\n", "a b c d\n/done\n", "d c b\n"][..each(0..4)] {
+      for name in ["Ann", "Bob"] { _ = send(name, typed) }
+    }
+
+    close("Ann")
+    (flooder_count, patience) = (each(1, 9), each(1ms, 2s))
+    end = Clock.monotonic() + 2s
+    _ = tasks.all(
+      () => flood(routine, flooder_count, patience, end),
+      () => {
+        while Clock.monotonic() < end {
+          _ = tasks.sleep(500ms)
+          reply = write_bytes("Bob", "", 1ms)
+          expect reply.bytes().size <= 1_000_000 / 8 / 2 and not reply.is_closed()
+        }
+      },
+    )
+
+    expect send("Bob", "/strat\n").contains("There's no such command.")
   })
 }
 
