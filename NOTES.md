@@ -18,6 +18,7 @@
 12. Before the reveal, nobody else is told which scraps I got. Apart from my own scraps, the others' lessons, entries and votes stay secret from me.
 13. A line that I take back leaves no mark on the word list, the scraps, the ballot or the reveal.
 14. `/undo` takes back one line at most, and never one from a teaching that has ended.
+15. While I keep reading, nothing that another player types gets me disconnected.
 
 ## Other rules that a player would notice
 - A name or a table is one word of up to 20 letters and digits that starts with a letter. Case doesn't tell two apart.
@@ -49,4 +50,5 @@
 - Leaders who tie share the win. If nobody scored, the parrot wins.
 - A table and its game vanish when its last player leaves.
 - Someone who connects when the server has no room left is told that the theater is full, and is disconnected.
+- A table is flooded once the notices that its players cause come to over 16 KB in one step, plus 1 KB for each second. Then each player can cause only one in every 200 ms, and whoever sits down waits that long for their welcome. No notice is left out.
 - A connection is closed if it's silent for 5 minutes before it's seated, or stops reading what it's sent. An outage of over a minute may end it, and a lasting one does within two.

@@ -119,6 +119,18 @@ pub fn Game.new(settings: Settings, seed: i128) -> Game {
 
 pub fn Game.is_deserted(self) -> Bool { @present().is_empty() }
 
+// The most steps that this game can still take, counting the one that it's in.
+pub fn Game.steps_left(self) -> Int {
+  later_scenes = max(@program.size - @scene_number, 0)
+  match @phase {
+    :lobby => 0
+    :teaching => 4 * later_scenes + 3
+    :writing(_) => 4 * later_scenes + 2
+    :voting(_) => 4 * later_scenes + 1
+    :between_scenes => 4 * max(later_scenes, 1)
+  }
+}
+
 pub fn Game.take_messages(edit self) -> List<Message> { replace(edit @messages, []) }
 
 // Seats a player, and returns the name that the table knows them by. One who left during this game

@@ -207,13 +207,19 @@ test "a player who stops reading doesn't hold up the others" with scenarios {
 
 test "a player who falls too far behind is told so, and can connect again" with scenarios {
   with_server(() => {
-    name = "𐐀".repeat(20)
     _ = sit("Bob")
     _ = write_bytes("Bob", "/help\n".repeat(500), 0s)
-    for _ in 0..1500 {
-      _ = write_bytes("restless", "{name}\nglobe\n/quit\n", 1s)
-      close("restless")
-    }
+    _ = tasks.map_index(9, number => {
+      for _ in 0..170 {
+        _ = write_bytes_until(
+          "restless{number}",
+          "{long_name(number)}\nglobe\n/quit\n",
+          1s,
+          _ => false,
+        )
+        close("restless{number}")
+      }
+    })
 
     expect receive("Bob").ends_with("You fell too far behind. Please connect again.\n")
     expect send("again", "Bob\nglobe\n").contains("Welcome, Bob!")
@@ -265,6 +271,29 @@ test "whatever the others do, a player who reads at 1 Mbit/s keeps up" with scen
     )
 
     expect send("Bob", "/strat\n").contains("There's no such command.")
+  })
+}
+
+test "a flood slows nobody who plays at a human pace, and none of their notices is lost"
+    with scenarios {
+  with_server(() => {
+    for name in ["Bob", "Cy"] { _ = sit(name) }
+    _ = send("Bob", "/start\n")
+    _ = tasks.all(
+      () => flood("a b c d\n/done\n/undo\n", 8, 10s, Clock.monotonic() + 10s),
+      () => {
+        for _ in 0..5 {
+          for (typed, reply) in [
+            ("e f g h\n/done\n", "Cy is done."),
+            ("/undo\n", "Cy is teaching again."),
+          ] {
+            _ = tasks.sleep(250ms)
+            expect write_bytes("Cy", typed, 5ms).bytes().contains(reply)
+            expect receive("Bob").count(reply) == 1
+          }
+        }
+      },
+    )
   })
 }
 

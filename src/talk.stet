@@ -13,6 +13,10 @@ import ./theater { Guest, Shared }
 const max_line_size = 256
 const farewell = "Goodbye!\n"
 
+// In a flood, each seat gets one notice out in this time. A notice is under 1 KB, so nine seats
+// together send less than half of what a player can read at 1 Mbit/s.
+const flood_pause = 200ms
+
 pub const options: listener.Options = listener.Options {
   idle_timeout: 5m,  // This only applies until the player is seated.
   shutdown_timeout: 4s,
@@ -21,16 +25,24 @@ pub const options: listener.Options = listener.Options {
 }
 
 // However the connection ends, even in a panic, this is dropped and the table hears of it.
-unique type Presence { guest: Guest } cleanup leave(guest)
+unique type Presence { guest: Guest, last_pause: MonotonicTime } cleanup leave(guest)
 
 fn leave(guest: Guest) {
   shared_state.change(Shared, (theater, tx) => theater.leave(edit tx, guest))
 }
 
+// A flooder waits in their seat, before anything that could end the connection. Otherwise they
+// could skip the wait by hanging up, and sit down again.
+fn Presence.slow_down(edit self, edit connection: Connection) {
+  _ = tasks.sleep(max(@last_pause + flood_pause - Clock.monotonic(), 0s))
+  @last_pause = Clock.monotonic()
+  connection.flush()
+}
+
 pub fn handle_connection(edit connection: Connection) {
   watch_for_outages(connection.socket)
   connection.send("WHO TAUGHT THE PARROT\n")
-  presence = take_seat(edit connection) else return connection.send(farewell)
+  var presence = take_seat(edit connection) else return connection.send(farewell)
   guest = presence.guest
   connection.idle_timeout = forever  // Friends can be late.
   loop {
@@ -40,7 +52,9 @@ pub fn handle_connection(edit connection: Connection) {
 
     typed = next_line(edit connection, guest) else continue
     if is_quit(typed) { return connection.send(farewell) }
-    shared_state.change(Shared, (theater, tx) => theater.act(edit tx, guest, parse_command(typed)))
+    command = parse_command(typed)
+    traffic = shared_state.change(Shared, (theater, tx) => theater.act(edit tx, guest, command))
+    if traffic is :flood { presence.slow_down(edit connection) }
   }
 }
 
@@ -61,7 +75,7 @@ fn take_seat(edit connection: Connection) -> Presence? {
     name = try ask_name(edit connection, "What's your name?")
     question = "Which table? Make up a word, or type the one your friends chose."
     table_name = unicode.name_key(try ask_name(edit connection, question))
-    guest = shared_state.change(
+    (guest, traffic) = shared_state.change(
       Shared,
       (theater, tx) => theater.join(edit tx, table_name, name),
     ) catch refusal {
@@ -73,7 +87,9 @@ fn take_seat(edit connection: Connection) -> Presence? {
       continue
     }
 
-    return Presence { guest }
+    var presence = Presence { guest, last_pause: Clock.monotonic() }
+    if traffic is :flood { presence.slow_down(edit connection) }
+    return presence
   }
 }
 

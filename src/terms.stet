@@ -132,18 +132,6 @@ spec fn Game.is_settled(self) -> Bool {
   if @phase is :lobby { @timer is none } else { @awaits_someone() and @timer is not none }
 }
 
-// The most steps that this game can still take, counting the one that it's in.
-spec fn Game.steps_left(self) -> Int {
-  later_scenes = max(@program.size - @scene_number, 0)
-  match @phase {
-    :lobby => 0
-    :teaching => 4 * later_scenes + 3
-    :writing(_) => 4 * later_scenes + 2
-    :voting(_) => 4 * later_scenes + 1
-    :between_scenes => 4 * max(later_scenes, 1)
-  }
-}
-
 spec fn Game.deadline(self) -> MonotonicTime? {
   if @timer is some(timer) { timer.deadline } else { none }
 }

@@ -1,12 +1,16 @@
 // What all connections share: each table's game, and the text that each player has yet to be sent.
 // A change runs on a draft, so if it fails or panics, the other tables carry on.
+import rate_limit { Bucket, BucketLimit }
 import shared_state { SharedState, Table, Tx, Visitor }
 import tasks
 import ./commands { Command }
-import ./game { Game, SeatRefusal, Settings }
+import ./game { Game, Message, SeatRefusal, Settings }
 
 const max_outbox_size = 256 << 10  // A player who falls further behind than this is disconnected.
 const output_added = tasks.Notify.new()
+
+// How many bytes of notices a player may be sent because of the others, before that's a flood.
+const notice_limit = BucketLimit { n: 1 << 10, per: 1s, burst: 16 << 10 }
 
 pub shared port Shared = SharedState<Theater>
 
@@ -15,14 +19,19 @@ pub data Guest { table_name: Text, name: Text }
 // If `is_last` is set, the connection ends after this text.
 pub data Outbox { text: Text = "", is_last: Bool = false }
 
+// Whether the notices that a player has just caused took their table over `notice_limit`.
+pub type Traffic = normal | flood
+
 pub type Theater {
   settings: Settings,
   games: Table<Text, Game> = Table(),
+  allowances: Table<Text, Bucket> = Table(),  // what each table has left of `notice_limit`
   outboxes: Table<Guest, Outbox> = Table(),
 }
 
 fn Theater.visit_tables(edit self, edit visitor: Visitor) {
   @games.visit(edit visitor)
+  @allowances.visit(edit visitor)
   @outboxes.visit(edit visitor)
 }
 
@@ -36,25 +45,52 @@ pub fn Guest.doorbell(self) -> tasks.Notify {
 }
 
 // The first player to name a table opens it.
-pub fn Theater.join(edit self, edit tx: Tx, table_name: Str, name: Str) -> Guest fails SeatRefusal {
+pub fn Theater.join(edit self, edit tx: Tx, table_name: Str, name: Str) -> (Guest, Traffic)
+    fails SeatRefusal {
   edit game = @games.get_or_insert(table_name, Game(@settings, Random.bytes(8).load_le64(0)))
   guest = Guest { table_name, name: game.join(name) }
   @outboxes.put(guest, Outbox {})
-  @deliver(edit tx, table_name)
-  guest
+  messages = @deliver(edit tx, table_name)
+  (guest, @count_notices(guest, messages))
 }
 
-pub fn Theater.act(edit self, edit tx: Tx, guest: Guest, command: Command) {
-  @games.at_to_edit(guest.table_name).act(guest.name, command, Clock.monotonic())
-  @deliver(edit tx, guest.table_name)
+pub fn Theater.act(edit self, edit tx: Tx, guest: Guest, command: Command) -> Traffic {
+  edit game = @games.at_to_edit(guest.table_name)
+  steps_left = game.steps_left()
+  game.act(guest.name, command, Clock.monotonic())
+  is_same_step = game.steps_left() == steps_left
+  messages = @deliver(edit tx, guest.table_name)
+  if is_same_step { return @count_notices(guest, messages) }
+
+  // Nobody can be flooded with new steps, since the game soon waits for them. So a step's screens
+  // aren't counted, and it starts with a full allowance.
+  @allowances.remove(guest.table_name)
+  :normal
 }
 
-// The last player to leave a table closes it.
+fn Theater.count_notices(edit self, sender: Guest, messages: [Message]) -> Traffic {
+  var sizes = Map<Str, Int>()
+  for message in messages {
+    if message.to != sender.name { sizes.get_or_insert(message.to, 0) += message.text.size + 1 }
+  }
+
+  size = sizes.values().max() else return :normal
+  now = Clock.monotonic()
+  edit allowance = @allowances.get_or_insert(sender.table_name, Bucket.full(notice_limit, now))
+  decision = allowance.try_take_many(notice_limit, now, size) catch _ { return :flood }
+  if decision is :allowed { :normal } else { :flood }
+}
+
+// The last player to leave a table closes it. This notice isn't counted, since it can only come
+// once for each longer one from `join`.
 pub fn Theater.leave(edit self, edit tx: Tx, guest: Guest) {
   @games.at_to_edit(guest.table_name).leave(guest.name, Clock.monotonic())
   @outboxes.remove(guest)
-  @deliver(edit tx, guest.table_name)
-  if @games.at(guest.table_name).is_deserted() { @games.remove(guest.table_name) }
+  _ = @deliver(edit tx, guest.table_name)
+  if @games.at(guest.table_name).is_deserted() {
+    @games.remove(guest.table_name)
+    @allowances.remove(guest.table_name)
+  }
 }
 
 // Runs every table's clock, until the server stops.
@@ -78,7 +114,7 @@ pub fn keep_time() {
 fn Theater.tick(edit self, edit tx: Tx, table_name: Str) {
   edit game = @games.get_to_edit(table_name) else return  // Its last player has just left.
   game.tick(Clock.monotonic())
-  @deliver(edit tx, table_name)
+  _ = @deliver(edit tx, table_name)
 }
 
 pub fn Theater.has_output(self, guest: Guest) -> Bool { @outboxes.at(guest).text != "" }
@@ -87,12 +123,16 @@ pub fn Theater.take_outbox(edit self, guest: Guest) -> Outbox {
   replace(edit @outboxes.at_to_edit(guest), Outbox {})
 }
 
-fn Theater.deliver(edit self, edit tx: Tx, table_name: Str) {
-  for message in @games.at_to_edit(table_name).take_messages() {
+// Puts what a table has to say in its players' outboxes, and returns it.
+fn Theater.deliver(edit self, edit tx: Tx, table_name: Str) -> List<Message> {
+  messages = @games.at_to_edit(table_name).take_messages()
+  for message in messages {
     guest = Guest { table_name, name: message.to }
     @outboxes.at_to_edit(guest).add_line(message.text)
     tx.wake_all(guest.doorbell())
   }
+
+  messages
 }
 
 fn Outbox.add_line(edit self, line: Str) {
