@@ -53,6 +53,20 @@ def gets_seat_back_within_the_step(port):
     assert "Bob has left.\nBob sits down.\n" == cy.send("")
 
 
+def stays_through(port, quiet_before, outage, has_news):
+    table = f"s{quiet_before}o{outage}n{has_news:d}"
+    ann, bob = Player(port, "Ann", table), Player(port, "Bob", table)
+    time.sleep(quiet_before - 1)  # Bob has already been quiet for a second.
+    bob.lose_network()
+    start = time.monotonic()
+    cy = Player(port, "Cy", table) if has_news else None
+    time.sleep(start + outage - time.monotonic())
+    bob.regain_network()
+    time.sleep(30)
+    assert "Bob has left." not in ann.send(""), table
+    assert "no such command" in bob.send("/hello\n"), table
+
+
 def only_a_lasting_outage_ends_a_connection(port, is_lasting, is_playing, quiet_before, news_at):
     """The table's news may be on its way to Bob at any point in the outage, or never."""
     table = f"t{is_lasting:d}{is_playing:d}q{quiet_before}n{news_at}"
@@ -83,8 +97,10 @@ def main():
             port = int(server.stdout.readline().rpartition(":")[2])
             either = [False, True]
             cases = list(itertools.product(either, either, [0, 15], [0, 25, 50, 95, None]))
-            with concurrent.futures.ThreadPoolExecutor(len(cases) + 1) as pool:
+            with concurrent.futures.ThreadPoolExecutor(len(cases) + 4) as pool:
                 runs = [pool.submit(gets_seat_back_within_the_step, port)]
+                for case in [(19, 35, False), (10, 45, False), (1, 45, True)]:
+                    runs.append(pool.submit(stays_through, port, *case))
                 for case in cases:
                     runs.append(pool.submit(only_a_lasting_outage_ends_a_connection, port, *case))
             failures = [repr(run.exception()) for run in runs if run.exception()]
