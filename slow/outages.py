@@ -7,30 +7,38 @@ It can't be a scene in src/main.tests, since the simulated network ignores a soc
 import concurrent.futures
 import contextlib
 import ctypes
-import itertools
 import os
+import resource
 import socket
 import struct
 import subprocess
 import time
 
 SO_ATTACH_FILTER, SO_DETACH_FILTER = 26, 27
+LASTING = None
 
 
 class Player:
-    def __init__(self, port, name, table):
+    def __init__(self, port, name, table, patience=1):
         self.socket = socket.create_connection(("127.0.0.1", port))
-        self.greeting = self.send(f"{name}\n{table}\n")
+        self.greeting = self.send(f"{name}\n{table}\n", patience)
 
-    def send(self, text):
-        """Returns what arrives until there's a second of silence."""
-        self.socket.settimeout(1)
+    def send(self, text, patience=1):
+        """Returns what arrives until there's that many seconds of silence."""
+        self.socket.settimeout(patience)
         self.socket.sendall(text.encode())
         screen = b""
         with contextlib.suppress(socket.timeout):
             while data := self.socket.recv(65536):
                 screen += data
         return screen.decode()
+
+    def acknowledge_late(self):
+        """Has the server measure a round trip of 40 ms, which changes when it resends text."""
+        for _ in range(30):
+            self.socket.sendall(b"\n")
+            self.socket.setsockopt(socket.IPPROTO_TCP, socket.TCP_QUICKACK, 0)
+            self.send("", patience=0.1)
 
     def lose_network(self):
         """Has this socket drop each packet that it's sent, before it's acknowledged."""
@@ -53,54 +61,56 @@ def gets_seat_back_within_the_step(port):
     assert "Bob has left.\nBob sits down.\n" == cy.send("")
 
 
-def stays_through(port, quiet_before, outage, has_news):
-    table = f"s{quiet_before}o{outage}n{has_news:d}"
-    ann, bob = Player(port, "Ann", table), Player(port, "Bob", table)
-    time.sleep(quiet_before - 1)  # Bob has already been quiet for a second.
-    bob.lose_network()
-    start = time.monotonic()
-    cy = Player(port, "Cy", table) if has_news else None
-    time.sleep(start + outage - time.monotonic())
-    bob.regain_network()
-    time.sleep(30)
-    assert "Bob has left." not in ann.send(""), table
-    assert "no such command" in bob.send("/hello\n"), table
-
-
-def only_a_lasting_outage_ends_a_connection(port, is_lasting, is_playing, quiet_before, news_at):
+def only_a_lasting_outage_ends_a_connection(port, is_playing, is_far, quiet_before, outage, news_at):
     """The table's news may be on its way to Bob at any point in the outage, or never."""
-    table = f"t{is_lasting:d}{is_playing:d}q{quiet_before}n{news_at}"
+    table = f"p{is_playing:d}f{is_far:d}q{quiet_before}o{outage}n{news_at}"
     ann, bob = Player(port, "Ann", table), Player(port, "Bob", table)
-    if is_playing:
-        ann.send("/start\n")
-    time.sleep(quiet_before)
+    if is_far:
+        bob.acknowledge_late()
+    bob.send("/start\n" if is_playing else "\n")
+    time.sleep(quiet_before - 1)  # Bob has already been quiet for a second.
 
     bob.lose_network()
     start = time.monotonic()
-    events = [] if is_lasting else [(15, bob.regain_network)]
+    events = [] if outage is LASTING else [(outage, bob.regain_network)]
     if news_at is not None:
-        events.append((news_at, lambda: Player(port, "Cy", table)))
+        events.append((news_at, lambda: Player(port, "Cy", table, patience=0.01)))
     for at, happen in sorted(events, key=lambda event: event[0]):
         time.sleep(max(0, start + at - time.monotonic()))
         happen()
 
-    time.sleep(start + 125 - time.monotonic())
-    assert ("Bob has left." in ann.send("")) == is_lasting, table
-    if not is_lasting:
+    time.sleep(start + 120 - time.monotonic())
+    assert ("Bob has left." in ann.send("", patience=0.01)) == (outage is LASTING), table
+    if outage is not LASTING:
         assert "no such command" in bob.send("/hello\n"), table
 
 
+def outages():
+    """Yields how long Bob is quiet, how long his outage lasts, and how far into it there's news."""
+    for quiet_before in range(1, 26):
+        for outage in [15, 35, 45, LASTING]:
+            yield quiet_before, outage, None
+    for quiet_before in [1, 4, 15]:
+        for news_at in [0, 25, 50, 95]:
+            yield quiet_before, 15, news_at
+        for news_at in [*range(0, 45, 4), 50, 95]:
+            yield quiet_before, 45, news_at
+        # The worst time is just before the server would have given up on its probes.
+        for news_at in [0, 25, *range(45, 62), 95]:
+            yield quiet_before, LASTING, news_at
+
+
 def main():
+    _, most_files = resource.getrlimit(resource.RLIMIT_NOFILE)
+    resource.setrlimit(resource.RLIMIT_NOFILE, (most_files, most_files))
     command = [os.environ.get("PROGRAM", "tmp/main"), "--listen", "127.0.0.1:0"]
     with subprocess.Popen(command, stdout=subprocess.PIPE, text=True) as server:
         try:
             port = int(server.stdout.readline().rpartition(":")[2])
-            either = [False, True]
-            cases = list(itertools.product(either, either, [0, 15], [0, 25, 50, 95, None]))
-            with concurrent.futures.ThreadPoolExecutor(len(cases) + 4) as pool:
+            players = [(False, False), (True, False), (True, True)]
+            cases = [(*player, *outage) for player in players for outage in outages()]
+            with concurrent.futures.ThreadPoolExecutor(len(cases) + 1) as pool:
                 runs = [pool.submit(gets_seat_back_within_the_step, port)]
-                for case in [(19, 35, False), (10, 45, False), (1, 45, True)]:
-                    runs.append(pool.submit(stays_through, port, *case))
                 for case in cases:
                     runs.append(pool.submit(only_a_lasting_outage_ends_a_connection, port, *case))
             failures = [repr(run.exception()) for run in runs if run.exception()]
