@@ -51,4 +51,4 @@
 - A table and its game vanish when its last player leaves.
 - Someone who connects when the server has no room left is told that the theater is full, and is disconnected.
 - A table is flooded once the notices that its players cause come to over 16 KB in one step, plus 1 KB for each second. Then each player can cause only one in every 200 ms, and whoever sits down waits that long for their welcome. No notice is left out.
-- A connection is closed if it's silent for 5 minutes before it's seated, or stops reading what it's sent. An outage of over a minute may end it, and a lasting one does within two.
+- A connection is closed if it's silent for 5 minutes before it's seated, or stops reading what it's sent.

@@ -40,7 +40,11 @@ fn Presence.slow_down(edit self, edit connection: Connection) {
 }
 
 pub fn handle_connection(edit connection: Connection) {
-  watch_for_outages(connection.socket)
+  socket = connection.socket
+  tasks.cancel_when(() => converse(edit connection), () => watch_for_outages(socket))
+}
+
+fn converse(edit connection: Connection) {
   connection.send("WHO TAUGHT THE PARROT\n")
   var presence = take_seat(edit connection) else return connection.send(farewell)
   guest = presence.guest
@@ -61,12 +65,27 @@ pub fn handle_connection(edit connection: Connection) {
 fn is_quit(typed: Str) -> Bool { unicode.trim(typed).lower_ascii() == "/quit" }
 
 // A player whose network vanishes keeps their name, and is waited for, until the connection ends.
-// So end it once text or a probe has gone unacknowledged for a minute. A socket that lacks these
-// options keeps its system's own limits. If you change this, run slow/outages.py.
+// That has to take over 45 seconds, and under two minutes. The system ends it once a probe or text
+// has gone unacknowledged for `user_timeout`, and at worst waits for one and then the other. A
+// socket that lacks these options keeps its system's own limits. If you change this, run
+// slow/outages.py.
 fn watch_for_outages(socket: net.Conn) {
-  _ = Sockets.set_option(socket, :user_timeout, :time(60s))
-  _ = Sockets.set_option(socket, :keepalive_idle, :time(20s))
-  _ = Sockets.set_option(socket, :keepalive_interval, :time(10s))
+  // The limit counts from the last probe that was answered, and not from the start of the outage.
+  // So probe often, and go on until the limit.
+  _ = Sockets.set_option(socket, :keepalive_idle, :time(5s))
+  _ = Sockets.set_option(socket, :keepalive_interval, :time(1s))
+  _ = Sockets.set_option(socket, :keepalive_probes, :number(50))
+
+  // Text is resent at intervals that double, so its last try could come as early as half the limit.
+  // But Linux also sets its timer for the limit itself, and tries again if that has since been
+  // raised.
+  var acknowledged_at = Clock.monotonic()
+  loop {
+    if Net.unacked_bytes(socket) == 0 { acknowledged_at = Clock.monotonic() }
+    limit = if Clock.monotonic() - acknowledged_at < 48s { 54s } else { 60s }
+    _ = Sockets.set_option(socket, :user_timeout, :time(limit))
+    if tasks.sleep(2s) is not :woke { return }
+  }
 }
 
 // This and `ask_name` return none if the player quits.
