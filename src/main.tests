@@ -417,3 +417,28 @@ test "any other --scraps is refused" with scenarios {
     expect result.exit_code == 2 and result.stderr.contains("--scraps")
   })
 }
+
+test "a table is the same in Turkish capitals, but ş isn't s" with scenarios {
+  (anns, bobs, present) = each(
+    ("İzmir", "izmir", "Ann, Bob"),
+    ("Işık", "ışık", "Ann, Bob"),
+    ("IŞIK", "ışık", "Ann, Bob"),
+    ("ışık", "isik", "Bob"),
+  )
+  with_server(() => {
+    _ = sit("Ann", anns)
+    expect sit("Bob", bobs).contains("At the table: {present}.\n")
+  })
+}
+
+test "İpek and ipek are one player, who's shown as she first typed it" with scenarios {
+  with_server(() => {
+    for name in ["İpek", "Bob", "Cy"] { _ = sit(name) }
+    _ = send("İpek", "/start\n")
+    expect sit("ipek").contains("Someone at that table already has that name.\n")
+    _ = send("İpek", "my horse is on fire\n/quit\n")
+    screen = sit("ipek")
+    expect screen.contains("Welcome, İpek! At the table: İpek, Bob, Cy.\n")
+    expect screen.contains("TEACH: Type 2 lines")
+  })
+}
