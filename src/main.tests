@@ -2,6 +2,7 @@
 // race can be repeated.
 import random
 import tasks
+import unicode
 import server/scenarios { checkpoint, close, send_sigterm, wait, write_bytes, write_bytes_until }
 
 fn with_server(scenario: fn()) {
@@ -440,5 +441,41 @@ test "İpek and ipek are one player, who's shown as she first typed it" with sce
     screen = sit("ipek")
     expect screen.contains("Welcome, İpek! At the table: İpek, Bob, Cy.\n")
     expect screen.contains("TEACH: Type 2 lines")
+  })
+}
+
+// In Turkish the capital of i is İ, and the capital of ı is I, with or without an accent.
+fn in_other_cases(name: Str) -> List<Text> {
+  apart = unicode.nfd(name)
+  [
+    unicode.upper(name),
+    unicode.lower(name),
+    unicode.upper(apart.replace("i", "İ")),
+    unicode.lower(apart.replace("I\u{307}", "i").replace("I", "ı")),
+  ]
+}
+
+// A second player is only refused if both their table and their name match the first's.
+test "case never tells two names or two tables apart, in any script" with scenarios {
+  letters = List
+    .filled_by(0x2_0000, code => u32(code))
+    .filter_map(code => Char.of(code))
+    .filter(c => unicode.is_letter(c))
+    .map(c => "{c}")
+    .filter(letter => unicode.upper(letter) != unicode.lower(letter))
+  expect letters.size > 2000
+  with_server(() => {
+    var split = List<Text>()
+    for some_letters in letters.chunks(4) {
+      name = some_letters.join("")
+      expect send("first", "{name}\n{name}\n").contains("Welcome")
+      spellings = in_other_cases(name)
+      screen = send("second", spellings.map(other => "{other}\n{other}\n").join(""))
+      if screen.count("already has that name") != spellings.size { split.push(name) }
+      for connection in ["first", "second"] { _ = send(connection, "/quit\n") }
+      for connection in ["first", "second"] { close(connection) }
+    }
+
+    expect split == []
   })
 }
