@@ -19,11 +19,12 @@
 13. A line that I take back leaves no mark on the word list, the scraps, the ballot or the reveal.
 14. `/undo` takes back one line at most, and never one from a teaching that has ended.
 15. While I keep reading, nothing that another player types gets me disconnected.
+16. Case never tells two names or two tables apart.
 
 ## Other rules that a player would notice
-- A name or a table is one word of up to 20 letters and digits that starts with a letter. Case doesn't tell two apart.
+- A name or a table is one word of up to 20 letters and digits that starts with a letter. A name is shown as it was first typed.
 - A typed line has at most 256 bytes. A longer one is refused, and before a player is seated it ends the connection. A line with bad UTF-8, or a control code other than a tab, is refused.
-- Nobody has punctuation. Every line is cut down to lower-case words, and two words are neighbors even if punctuation stood between them. A capital I always becomes i, as does İ.
+- Nobody has punctuation. Every line is cut down to lower-case words, and two words are neighbors even if punctuation stood between them.
 - In lessons and entries, ', ’, ‘, ´, ʼ and the backtick are all apostrophes, as are U+1FFD and U+1FEF, which are Unicode's other codes for ´ and the backtick. One inside a word stays, and is shown as '. A hyphen, like any other punctuation, splits words.
 - "A whole line" is read strictly. A parrot line never has a whole taught line inside it, even with more words around it. It also never equals a player's entry, or a line from any ballot of the same game.
 - An entry needs only the parrot's words, and not its pairs.

@@ -2,9 +2,9 @@
 part secrets, terms
 
 import random { Rng }
-import unicode
 import ./ballot { Ballot, Entries }
 import ./commands { Command }
+import ./names { name_key }
 import ./parrot { Lesson, Parrot }
 import ./scenes { Scene }
 import ./scraps { Overheard, Scrap, ScrapCount }
@@ -157,7 +157,7 @@ pub fn Game.join(edit self, typed_name: Str) -> Text fails SeatRefusal {
 
   // Nobody gets a seat that has another name on it, or that someone is sitting in.
   claim if succeeds {
-    unicode.name_key(result) == unicode.name_key(typed_name)
+    name_key(result) == name_key(typed_name)
       and every was in old @seats { not (was.name == result and was.is_here) }
   }
 
@@ -169,8 +169,8 @@ pub fn Game.join(edit self, typed_name: Str) -> Text fails SeatRefusal {
       old @seats.size < 10
     }
 
-  key = unicode.name_key(typed_name)
-  held_at = @seats.find_where(seat => unicode.name_key(seat.name) == key)
+  key = name_key(typed_name)
+  held_at = @seats.find_where(seat => name_key(seat.name) == key)
   at = held_at else @add_seat(typed_name)
   if @seats[at].is_here { fail SeatRefusal.name_taken }
   name = @seats[at].name

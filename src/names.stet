@@ -2,6 +2,7 @@
 import unicode
 
 pub const max_name_length = 20
+const dot_above: Char = '\u{307}'
 
 // Others read a player's name, so it has no spaces or symbols that could pass for the game's words.
 pub fn parse_name(typed: Str) -> Text? {
@@ -12,11 +13,26 @@ pub fn parse_name(typed: Str) -> Text? {
   if characters.all(c => is_word_character(c)) { name } else { none }
 }
 
+// Two names are the same just if they have the same key. Turkish pairs I with ı and İ with i, where
+// other languages pair I with i, so all four are one letter.
+pub fn name_key(name: Str) -> Text {
+  var key = "", is_on_i = false
+  for c in unicode.nfd(unicode.name_key(name)).replace("ı", "i").chars {
+    if not is_mark(c) { is_on_i = c == 'i' }
+    if not (is_on_i and c == dot_above) { key.push_char(c) }
+  }
+
+  key
+}
+
 // A visible letter or digit in any script, or an accent on one.
 pub fn is_word_character(c: Char) -> Bool {
   if unicode.is_default_ignorable(c) { return false }
-  unicode.is_letter(c) or unicode.is_digit(c) or unicode.category(c).label.starts_with("M")
+  unicode.is_letter(c) or unicode.is_digit(c) or is_mark(c)
 }
+
+// An accent, or any other sign that's drawn on the character before it.
+fn is_mark(c: Char) -> Bool { unicode.category(c).label.starts_with("M") }
 
 expect parse_name("  Zoë2 ") == "Zoë2"
 expect parse_name("हिन्दी") == "हिन्दी"
@@ -28,3 +44,8 @@ expect parse_name(each("O'Neil", "O’Neil", "O‘Neil", "O´Neil", "O`Neil")) i
 
 expect parse_name(each("", "2", "/help", "THE PARROT", "a\u{1b}c", "a\u{3164}", "a".repeat(21)))
   is none
+
+expect name_key(each("I", "İ", "ı", "i", "i\u{307}")) == "i"
+
+// Any other accent still counts, as does a dot on another letter.
+expect name_key(each("íz", "iż", "ız\u{307}")) != name_key("iz")

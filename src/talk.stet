@@ -7,7 +7,7 @@ import unicode
 import server/listener { Connection }
 import ./commands { parse_command }
 import ./game { max_players }
-import ./names { max_name_length, parse_name }
+import ./names { max_name_length, name_key, parse_name }
 import ./theater { Guest, Shared }
 
 const max_line_size = 256
@@ -93,7 +93,7 @@ fn take_seat(edit connection: Connection) -> Presence? {
   loop {
     name = try ask_name(edit connection, "What's your name?")
     question = "Which table? Make up a word, or type the one your friends chose."
-    table_name = unicode.name_key(try ask_name(edit connection, question))
+    table_name = name_key(try ask_name(edit connection, question))
     (guest, traffic) = shared_state.change(
       Shared,
       (theater, tx) => theater.join(edit tx, table_name, name),

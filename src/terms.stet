@@ -4,7 +4,7 @@ part of game
 spec fn Game.names(self) -> [Text] { @seats.map(seat => seat.name) }
 
 spec fn Game.seat_named(self, typed: Str) -> Seat? {
-  @seats.first_where(seat => unicode.name_key(seat.name) == unicode.name_key(typed))
+  @seats.first_where(seat => name_key(seat.name) == name_key(typed))
 }
 
 spec fn Game.is_playing(self, name: Str) -> Bool {
