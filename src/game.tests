@@ -79,6 +79,16 @@ test "lessons and entries have the same words, whichever keyboard they're typed 
     .starts_with("Your entry is \"we don't like toast\".")
 }
 
+test "punctuation after a Greek word in capitals doesn't change it" {
+  var game = ready_to_teach()
+  for (name, typed) in [("Ann", "ΤΟ ΦΩΣ...ΚΑΙ ΤΟ ΝΕΡΟ"), ("Bob", "ΤΟ ΦΩΣ:ΚΑΙ ΤΟ ΝΕΡΟ")] {
+    expect game.reply_to(name, typed) == `Squawk! "το φως και το νερο" (1 of 3)`
+  }
+
+  expect words_in(seen_by("Bob", game.both_pass())) == "και νερο το φως"
+  expect game.reply_to("Bob", "ΝΕΡΟ ΚΑΙ ΦΩΣ").starts_with(`Your entry is "νερο και φως".`)
+}
+
 fn ready_to_vote(scene_count: SceneCount = 2) -> Game {
   var game = ready_to_write(scene_count)
   _ = game.type_in("Ann", "my soup is cold")
