@@ -64,6 +64,29 @@ test "a character is an apostrophe just if it's one of those, however it's encod
   expect misjudged == []
 }
 
+test "whatever character splits two words gives just the words that a space would" {
+  (before, after) = each(("ΦΩΣ", "ΚΑΙ"), ("Α", "Σ"), ("İ'", "\u{338}e"), ("E\u{301}", "\u{345}Σ"))
+  spaced = tidy("{before} {after}")
+  splitters = List
+    .filled_by(0x2_0000, code => u32(code))
+    .filter_map(code => Char.of(code))
+    .filter(c => unicode.is_printable(c) and parse_line("a{c}b").size == 2)
+  expect splitters.size > 5000
+  expect splitters.filter(c => tidy("{before}{c}{after}") != spaced) == []
+}
+
+test "a word doesn't depend on its neighbors" (
+  left: List<Filler>,
+  right: List<Filler>,
+  other: Text,
+) {
+  (before, after) = (left.map(part => part.text).join(""), right.map(part => part.text).join(""))
+  splitter = each(" ", ".", "...", ":", "-", "''", "’`", "^", ".'")
+  for (first, second) in [(before, after), (before, other), (other, after)] {
+    expect parse_line("{first}{splitter}{second}") == parse_line(first) + parse_line(second)
+  }
+}
+
 test "a run is made of whole, neighboring words" {
   line = parse_line("the cat sat down")
   expect has_run(line, parse_line(each("the cat", "sat down", "the cat sat down")))
