@@ -20,6 +20,7 @@
 14. `/undo` takes back one line at most, and never one from a teaching that has ended.
 15. While I keep reading, nothing that another player types gets me disconnected.
 16. Case never tells two names or two tables apart.
+17. A word is the same word, whatever punctuation splits it from its neighbors.
 
 ## Other rules that a player would notice
 - A name or a table is one word of up to 20 letters and digits that starts with a letter. A name is shown as it was first typed.

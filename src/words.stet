@@ -23,20 +23,24 @@ pub fn parse_line(typed: Str) -> Line {
   var composed = unicode.nfc(visible)
   for mark in other_apostrophes { composed = composed.replace(mark, "'") }
 
-  // `lower` would leave the dot of a capital İ behind, as an accent on the i.
-  plain = unicode.nfc(unicode.lower(composed.replace("İ", "i")))
   var line = List<Word>()
-  for run in unicode.split_where(plain, c => c != '\'' and not is_word_character(c)) {
+  for run in unicode.split_where(composed, c => c != '\'' and not is_word_character(c)) {
     for piece in run.split_text("''") {
       // A word can't begin with an accent, which would be drawn on the space before it.
       (_, rest) =
         unicode.split_prefix_where(piece, c => not unicode.is_letter(c) and not unicode.is_digit(c))
       text = rest.trim_chars("'")
-      if text != "" { line.push(Word { text }) }
+      if text != "" { line.push(lower_case_word(text)) }
     }
   }
 
   line
+}
+
+// This has to be given one word at a time, since `lower` looks past punctuation to tell whether a Σ
+// ends a word. It would also leave the dot of a capital İ behind, as an accent on the i.
+fn lower_case_word(text: Str) -> Word {
+  Word { text: unicode.nfc(unicode.lower(text.replace("İ", "i"))) }
 }
 
 pub fn show_line(line: [Word]) -> Text { line.map(word => word.text).join(" ") }
