@@ -89,6 +89,15 @@ test "punctuation after a Greek word in capitals doesn't change it" {
   expect game.reply_to("Bob", "ΝΕΡΟ ΚΑΙ ΦΩΣ").starts_with(`Your entry is "νερο και φως".`)
 }
 
+test "an accented word is listed by its plain letters, but is still a different word" {
+  var game = ready_to_teach()
+  _ = game.type_in("Ann", "un éclair à la vanille\noù est la côte")
+  _ = game.type_in("Bob", "le zèbre est à moi\nou a la cote")
+  expect words_in(seen_by("Bob", game.both_pass()))
+    == "a à cote côte éclair est la le moi ou où un vanille zèbre"
+  expect game.reply_to("Bob", "un eclair est").starts_with("The parrot has never heard: eclair.")
+}
+
 fn ready_to_vote(scene_count: SceneCount = 2) -> Game {
   var game = ready_to_write(scene_count)
   _ = game.type_in("Ann", "my soup is cold")
