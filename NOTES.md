@@ -33,6 +33,7 @@
 - While the table is teaching, `/undo` takes back the latest line that its player's name has in this scene, and shows it to them alone. That line then counts as never taught, in every rule here. Any other lesson with the same words stays.
 - If the line was taught before the player last sat down, they're told only "The parrot forgets a line that was taught before you sat down."
 - A player who was done and takes a line back is waited for again, until they have three lines or type `/done`, and everyone who's present is told so. The deadline stays, and they get no warning if it has already been given. An `/undo` that's refused changes nothing.
+- Words that differ only in their accents are listed in Unicode's order, as in "cote côte".
 - The word list is hidden while players are teaching, and empty once the game has ended.
 - Scraps are drawn once, as the writing begins, for each player who's present, even one who taught nothing. They come from this scene's lessons, even those of a teacher who has left.
 - Each of a player's scraps is drawn in turn: any line that can still give one, all equally likely however often they were taught, and then either end that's allowed. They're shown in that order. A player gets fewer only when no further scrap is allowed beside those already drawn.

@@ -32,7 +32,7 @@ pub fn is_word_character(c: Char) -> Bool {
 }
 
 // An accent, or any other sign that's drawn on the character before it.
-fn is_mark(c: Char) -> Bool { unicode.category(c).label.starts_with("M") }
+pub fn is_mark(c: Char) -> Bool { unicode.category(c).label.starts_with("M") }
 
 expect parse_name("  Zoë2 ") == "Zoë2"
 expect parse_name("हिन्दी") == "हिन्दी"

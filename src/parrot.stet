@@ -1,5 +1,5 @@
 // What the parrot remembers of one game, and which lines it would accept as its own.
-import ./words { Line, Word, has_run }
+import ./words { Line, Word, has_run, without_accents }
 
 pub const min_line_words = 3
 pub const max_line_words = 12
@@ -57,7 +57,8 @@ pub fn Parrot.vocabulary(self) -> List<Text> {
     result.has(word.text) == any lesson in @lessons { lesson.line.has(word) }
   }
 
-  Set.of(@lessons.flat_map(lesson => lesson.line.map(word => word.text))).keys().sorted()
+  known = Set.of(@lessons.flat_map(lesson => lesson.line.map(word => word.text))).keys()
+  known.map(text => (without_accents(text), text)).sorted().map(((_, text)) => text)
 }
 
 pub spec fn was_typed(lessons: [Lesson], first: Word, second: Word) -> Bool {

@@ -1,7 +1,7 @@
 // Turns what a player typed into words. This is the only source of a Word, and the parrot and the
 // players both speak in Words, so neither can use a capital or a comma that the other can't.
 import unicode
-import ./names { is_word_character }
+import ./names { is_mark, is_word_character }
 
 // Lower-case letters and digits, with perhaps an apostrophe between two of them.
 pub type Word { pub readonly text: Text }
@@ -44,6 +44,23 @@ fn lower_case_word(text: Str) -> Word {
 }
 
 pub fn show_line(line: [Word]) -> Text { line.map(word => word.text).join(" ") }
+
+// Takes the accents off Latin and Greek letters. In other scripts a mark often makes a new letter,
+// as in й, so those stay as they are.
+pub fn without_accents(word: Str) -> Text {
+  if word.bytes.is_ascii() { return word }
+  var plain = "", drops_marks = false
+  for c in word.chars {
+    if not is_mark(c) {
+      drops_marks = unicode.script(c) is :latin | :greek
+      plain.push_char(if drops_marks { unicode.nfd("{c}").char_list()[0] } else { c })
+    } else if not drops_marks {
+      plain.push_char(c)
+    }
+  }
+
+  plain
+}
 
 // Returns whether `part` appears in `line`, in order and unbroken.
 pub fn has_run(line: [Word], part: [Word]) -> Bool {
