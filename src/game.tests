@@ -337,6 +337,31 @@ test "a newcomer is told why they're watching, and is back in a held seat if the
   expect game.come_back("Di", "Di").ends_with(back_notice)
 }
 
+test "a watcher isn't told to type, and a player still is" {
+  new_notice = "You're only watching this scene, since it began without you."
+  var game = table_of(["Ann", "Bob"], scrap_count: 0)
+  _ = game.type_in("Ann", "/start\na b c d")
+  _ = game.both_pass()
+  words = "\nThe parrot knows these words:\n  a  b  c  d"
+  writing = "{words}\nWRITE: The players are writing their lines.\n{new_notice}"
+  _ = game.join("Cy")
+  expect seen_by("Cy", game.take_messages()).ends_with(writing)
+  expect game.reply_to("Cy", "") == writing
+  expect game.reply_to("Ann", "")
+    == "{words}\nWRITE: Type one new line of 3 to 12 of those words, to pass as the parrot's."
+
+  _ = game.type_in("Ann", "d c b")
+  messages = game.type_in("Bob", "/done")
+  heading = "\nVOTE: Some of these really are the parrot's."
+  ballot = seen_by("Bob", messages).strip_prefix("{heading} Type the number of one.\n")
+    else panic("a player wasn't asked to vote")
+  expect ballot.contains(". d c b")
+  expect seen_by("Cy", messages) == "{heading}\n{ballot}\n{new_notice}"
+  expect game.reply_to("Cy", "") == "{heading}\n{ballot}\n{new_notice}"
+  expect game.come_back("Bob", "Bob").ends_with("{heading}\n{ballot}\n{back_notice}")
+  expect game.reply_to("Ann", "").starts_with("{heading} Type the number of one.\n")
+}
+
 test "the table doesn't wait for a player who has left, and frees their seat when the game ends" {
   var game = ready_to_vote()
   for name in ["Ann", "Bob"] { _ = game.type_in(name, "/done") }
