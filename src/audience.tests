@@ -35,6 +35,11 @@ fn Audience.watch(edit self, typed: Str, messages: [Message]) {
       expect not @watchers.has(to)
     }
 
+    // Nothing asks a watcher to type, and the WRITE and VOTE lines ask everyone else.
+    if @watchers.has(to) or text.contains("\nWRITE:") or text.contains("\nVOTE:") {
+      expect text.lower_ascii().contains("type ") == not @watchers.has(to)
+    }
+
     if text.starts_with("TEACH:") { @is_teaching = true }
     if text.contains("\nWRITE:") or text.starts_with("\nSCORES:") { @is_teaching = false }
     if text.starts_with("Welcome") { @fresh_counts[to] = 0 }
