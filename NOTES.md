@@ -48,7 +48,7 @@
 - A scene has no vote if nobody taught in it, nobody wrote an entry, or the parrot has nothing new to say.
 - If several lessons have a phrase of the parrot's, the earliest gets the credit.
 - A player is a name at a table, with no account or code. Anyone can sit down at any time, but whoever does so during the writing or the vote only watches until that scene ends, whether the seat is new or held. The table doesn't wait for a watcher.
-- A watcher sees the word list and the ballot, with no scraps and no line marked "(yours)". One who's back in a held seat gets the same notice whatever it handed in, even if they first took that seat as a watcher.
+- A watcher sees the word list and the ballot, with no scraps and no line marked "(yours)". They aren't told to type: their lines read "WRITE: The players are writing their lines." and "VOTE: Some of these really are the parrot's." One who's back in a held seat gets the same notice whatever it handed in, even if they first took that seat as a watcher.
 - An absent player's seat and score are held until the game ends, and count toward the ten. A game ends early if fewer than two are present when a scene would begin.
 - Leaders who tie share the win. If nobody scored, the parrot wins.
 - A table and its game vanish when its last player leaves.

@@ -830,14 +830,14 @@ fn Game.status(self, name: Str) -> Text? {
 }
 
 fn Game.request(self, name: Str) -> Text {
+  is_watching = not @seat(name).is_playing()
   match @phase {
     :lobby => "When everyone is here, type /start."
     :teaching => screens.teaching_prompt(@scene(), @lessons_left(name), @settings.scrap_count)
+    :writing(_) if is_watching => screens.watching_the_writing(@parrot.vocabulary())
     :writing(_) => screens.writing_prompt(@parrot.vocabulary(), @scraps_shown_to(name))
-    :voting(ballot) => {
-      own_entry = if @seat(name).is_playing() { ballot.entries.get(name) } else { none }
-      screens.voting_prompt(ballot.lines, own_entry)
-    }
+    :voting(ballot) if is_watching => screens.watching_the_vote(ballot.lines)
+    :voting(ballot) => screens.voting_prompt(ballot.lines, ballot.entries.get(name))
     :between_scenes => "Press Enter when you're ready for the next scene."
   }
 }

@@ -66,6 +66,10 @@ pub fn writing_prompt(known: [Text], scraps: [Scrap]) -> Text {
     """
 }
 
+pub fn watching_the_writing(known: [Text]) -> Text {
+  "\n{vocabulary(known)}\nWRITE: The players are writing their lines."
+}
+
 // This isn't given the parrot, so all it can show of the lessons is their words and these scraps.
 pub fn materials(known: [Text], scraps: [Scrap]) -> Text {
   if scraps.is_empty() { return vocabulary(known) }
@@ -126,9 +130,17 @@ pub fn vote_accepted(number: Int) -> Text {
 
 pub const own_vote_refused: Text = "Nice try, but you can't vote for your own entry."
 
-// This isn't given the ballot, so it can't show who wrote what, apart from the voter's own entry.
+const vote_heading = "VOTE: Some of these really are the parrot's."
+
 pub fn voting_prompt(lines: [Line], own_entry: Line?) -> Text {
-  var screen = "\nVOTE: Some of these really are the parrot's. Type the number of one.\n"
+  "\n{vote_heading} Type the number of one.\n{ballot_rows(lines, own_entry)}"
+}
+
+pub fn watching_the_vote(lines: [Line]) -> Text { "\n{vote_heading}\n{ballot_rows(lines, none)}" }
+
+// This isn't given the ballot, so it can't show who wrote what, apart from the voter's own entry.
+fn ballot_rows(lines: [Line], own_entry: Line?) -> Text {
+  var screen = ""
   for at, line in lines {
     screen.add(numbered(at, line))
     if own_entry == line { screen.add("   (yours)") }
