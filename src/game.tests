@@ -79,6 +79,14 @@ test "lessons and entries have the same words, whichever keyboard they're typed 
     .starts_with("Your entry is \"we don't like toast\".")
 }
 
+test "a full-width apostrophe doesn't split a word" {
+  var game = ready_to_teach()
+  expect game.reply_to("Ann", "we don＇t want ＇wet＇ soup")
+    == `Squawk! "we don't want wet soup" (1 of 3)`
+  _ = game.both_pass()
+  expect game.reply_to("Bob", "don't want we").starts_with(`Your entry is "don't want we".`)
+}
+
 test "punctuation after a Greek word in capitals doesn't change it" {
   var game = ready_to_teach()
   for (name, typed) in [("Ann", "ΤΟ ΦΩΣ...ΚΑΙ ΤΟ ΝΕΡΟ"), ("Bob", "ΤΟ ΦΩΣ:ΚΑΙ ΤΟ ΝΕΡΟ")] {
