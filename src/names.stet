@@ -40,7 +40,7 @@ expect parse_name("a".repeat(20)) is not none
 
 // A name has no apostrophes, but Unicode counts U+02BC as a letter.
 expect parse_name("O\u{2bc}Neil") == "O\u{2bc}Neil"
-expect parse_name(each("O'Neil", "O’Neil", "O‘Neil", "O´Neil", "O`Neil")) is none
+expect parse_name(each("O'Neil", "O’Neil", "O‘Neil", "O´Neil", "O`Neil", "O＇Neil")) is none
 
 expect parse_name(each("", "2", "/help", "THE PARROT", "a\u{1b}c", "a\u{3164}", "a".repeat(21)))
   is none

@@ -34,6 +34,7 @@ table Apostrophe | text: Str {
   acute_accent   | "\u{b4}"
   backtick       | "\u{60}"
   modifier       | "\u{2bc}"
+  full_width     | "\u{ff07}"
 }
 
 // What can stand beside an apostrophe. How a Σ is lowered depends on its neighbors.
@@ -62,6 +63,15 @@ test "a character is an apostrophe just if it's one of those, however it's encod
     .filter_map(code => Char.of(code))
     .filter(c => (tidy("a{c}b") == "a'b") != marks.has(unicode.nfc("{c}")))
   expect misjudged == []
+}
+
+// This asks Unicode, so it doesn't depend on our own list being complete.
+test "every other form of ' or of a curly apostrophe is an apostrophe" {
+  missed = List
+    .filled_by(0x2_0000, code => u32(code))
+    .filter_map(code => Char.of(code))
+    .filter(c => ["'", "‘", "’", "ʼ"].has(unicode.nfkc("{c}")[..]) and tidy("a{c}b") != "a'b")
+  expect missed == []
 }
 
 test "whatever character splits two words gives just the words that a space would" {
