@@ -26,7 +26,7 @@
 - A name or a table is one word of up to 20 letters and digits that starts with a letter. A name is shown as it was first typed.
 - A typed line has at most 256 bytes. A longer one is refused, and before a player is seated it ends the connection. A line with bad UTF-8, or a control code other than a tab, is refused.
 - Nobody has punctuation. Every line is cut down to lower-case words, and two words are neighbors even if punctuation stood between them.
-- In lessons and entries, ', ’, ‘, ´, ʼ and the backtick are all apostrophes, as are U+1FFD and U+1FEF, which are Unicode's other codes for ´ and the backtick. One inside a word stays, and is shown as '. A hyphen, like any other punctuation, splits words.
+- In lessons and entries, ', ’, ‘, ´, ʼ, the full-width ＇ and the backtick are all apostrophes, as are U+1FFD and U+1FEF, which are Unicode's other codes for ´ and the backtick. One inside a word stays, and is shown as '. A hyphen, like any other punctuation, splits words.
 - "A whole line" is read strictly. A parrot line never has a whole taught line inside it, even with more words around it. It also never equals a player's entry, or a line from any ballot of the same game.
 - An entry needs only the parrot's words, and not its pairs.
 - An entry with a whole taught line inside it is refused, with no cap on tries, though that confirms a guess at a lesson.

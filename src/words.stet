@@ -11,7 +11,7 @@ pub Word is Ordered
 pub type Line = List<Word>
 
 // What some keyboards type in place of '. The last is U+02BC, which Unicode counts as a letter.
-const other_apostrophes: List<Text> = ["’", "‘", "´", "`", "ʼ"]
+const other_apostrophes: List<Text> = ["’", "‘", "´", "`", "＇", "ʼ"]
 
 // Anything that can't be part of a word, such as a hyphen or an emoji, separates words.
 pub fn parse_line(typed: Str) -> Line {
