@@ -150,7 +150,7 @@ fn Player.read_slowly(self, time: Duration) -> Text {
     var piece = List<u8>()
     if Net.read_some(@socket, edit piece, 1250) is not :ok(_) { panic("a reader was disconnected") }
     screen.extend(piece)
-    _ = tasks.sleep(max(8us * piece.size, 1ms))
+    if tasks.sleep(max(8us * piece.size, 1ms)) is not :woke { break }
   }
 
   screen.utf8_lossy()
