@@ -58,7 +58,7 @@ pub fn Parrot.vocabulary(self) -> List<Text> {
   }
 
   known = Set.of(@lessons.flat_map(lesson => lesson.line.map(word => word.text))).keys()
-  known.map(text => (without_accents(text), text)).sorted().map(((_, text)) => text)
+  known.sorted_by(text => (without_accents(text), text))
 }
 
 pub spec fn was_typed(lessons: [Lesson], first: Word, second: Word) -> Bool {
