@@ -1,7 +1,7 @@
 # Notes
 
 ## Open questions about the spec
-- **Should `/undo` show a line that was taught before its player dropped out and came back?** The ticket for `/undo` says that it shows which line went. But nothing tells who is behind a name, so Bob could sit down as an absent Ann and read her lessons, against rule 12. So such a line is taken back without being shown, even to the real Ann. Showing it would need an exception to rule 12.
+- **Should the full-width backtick (｀, U+FF40) be an apostrophe?** The backtick and the full-width apostrophe both are, but the ticket named only the latter, so ｀ still splits words. So do the prime (′) and the Armenian apostrophe (՚).
 
 ## Rules that must always hold
 1. Every two neighboring words in a parrot line were typed side by side at this table, earlier in this game.
@@ -31,7 +31,7 @@
 - An entry needs only the parrot's words, and not its pairs.
 - An entry with a whole taught line inside it is refused, with no cap on tries, though that confirms a guess at a lesson.
 - While the table is teaching, `/undo` takes back the latest line that its player's name has in this scene, and shows it to them alone. That line then counts as never taught, in every rule here. Any other lesson with the same words stays.
-- If the line was taught before the player last sat down, they're told only "The parrot forgets a line that was taught before you sat down."
+- If the line was taught before the player last sat down, they're told only "The parrot forgets a line that was taught before you sat down." That goes for the real player too, since nothing tells who is behind a name.
 - A player who was done and takes a line back is waited for again, until they have three lines or type `/done`, and everyone who's present is told so. The deadline stays, and they get no warning if it has already been given. An `/undo` that's refused changes nothing.
 - Words that differ only in their accents are listed in Unicode's order, as in "cote côte".
 - The word list is hidden while players are teaching, and empty once the game has ended.
