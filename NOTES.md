@@ -1,26 +1,20 @@
 # Notes
 
-## Open questions about the spec
-- **Should the full-width backtick (｀, U+FF40) be an apostrophe?** The backtick and the full-width apostrophe both are, but the ticket named only the latter, so ｀ still splits words. So do the prime (′) and the Armenian apostrophe (՚).
-
 ## Rules that must always hold
 1. Every two neighboring words in a parrot line were typed side by side at this table, earlier in this game.
 2. The parrot never repeats a whole line.
-3. My entry can use only words that the parrot knows, and nothing but its words tells others that it's mine before the reveal.
-4. With one connection at a time, nobody can vote for their own entry, whatever names they give. No player's vote counts twice.
-5. I get points for spotting the parrot and for each player I fool, and for nothing else.
-6. The reveal credits every parrot phrase to someone who really typed it.
-7. A player who goes quiet, leaves or stops reading can't hold up the table.
-8. If I leave during the writing or the vote, nobody can change my entry or my vote, or be shown them as mine before the reveal.
-9. A word is the same word, whichever apostrophe I type in it.
-10. No scrap has a whole taught line inside it, and in one game I overhear at most one scrap of any line.
-11. Every scrap that I overhear was really taught, word for word, by another player in this scene.
-12. Before the reveal, nobody else is told which scraps I got. Apart from my own scraps, the others' lessons, entries and votes stay secret from me.
-13. A line that I take back leaves no mark on the word list, the scraps, the ballot or the reveal.
-14. `/undo` takes back one line at most, and never one from a teaching that has ended.
-15. While I keep reading, nothing that another player types gets me disconnected.
-16. Case never tells two names or two tables apart.
-17. A word is the same word, whatever punctuation splits it from its neighbors.
+3. My entry can use only words that the parrot knows.
+4. Before the reveal, my lessons, my entry, my vote and which scraps I got are secret, even from whoever takes my seat. The others get only the word list, their own scraps and the ballot, where nothing but its words tells them that an entry is mine.
+5. With one connection at a time, nobody can vote for their own entry, whatever names they give. No player's vote counts twice.
+6. If I leave during the writing or the vote, nobody can change my entry or my vote.
+7. I get points for spotting the parrot and for each player I fool, and for nothing else.
+8. The reveal credits every parrot phrase to someone who really typed it.
+9. Every scrap that I overhear was really taught, word for word, by another player in this scene. None has a whole taught line inside it, and in one game I overhear at most one scrap of any line.
+10. `/undo` takes back one line at most, and never one from a teaching that has ended. That line leaves no mark on the word list, the scraps, the ballot or the reveal.
+11. A player who goes quiet, leaves or stops reading can't hold up the table past a step's time limit.
+12. While I keep reading, nothing that another player types gets me disconnected.
+13. A word is the same word, whichever apostrophe I type in it, and whatever punctuation splits it from its neighbors.
+14. Case never tells two names or two tables apart.
 
 ## Other rules that a player would notice
 - A name or a table is one word of up to 20 letters and digits that starts with a letter. A name is shown as it was first typed.
