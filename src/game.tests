@@ -912,3 +912,39 @@ test "a game goes on just as if the lines that were taken back had never been ta
     }
   }
 }
+
+test "the word list wraps after 78 columns, and a wide character takes two" {
+  (a, b, c) = ("a".repeat(24), "b".repeat(24), "c".repeat(24))
+  (one, three, two) = ("一".repeat(12), "三".repeat(12), "二".repeat(12))
+  (lesson, rows) = each(
+    ("{a} {b} {c} d", "  {a}  {b}  {c}\n  d"),
+    ("{a} {b} {c}c d", "  {a}  {b}\n  {c}c  d"),
+    ("{one} {three} {two} 四", "  {one}  {three}  {two}\n  四"),
+  )
+  var game = after_lessons([("Ann", lesson[..]), ("Bob", "")]).0
+  expect game.reply_to("Ann", "/words") == "The parrot knows these words:\n{rows}"
+}
+
+fn numbered_rows(screen: Str) -> List<Text> {
+  screen.lines().filter(row => row.contains(". ")).map(row => Text(row.trim_suffix("   (yours)")))
+}
+
+test "the reveal has the entries and then the parrot's lines, in the ballot's order" (seed: Int) {
+  var game = after_lessons(horse_and_soup, seed).0
+  _ = game.type_in("Ann", "my soup is cold")
+  ballot = numbered_rows(seen_by("Ann", game.type_in("Bob", "the horse is cold")))[1..]
+  entries = ballot.filter(row => ["my soup is cold", "the horse is cold"].has(row[5..]))
+  parrots = ballot.filter(row => not entries.has(row))
+  expect entries.size == 2 and parrots.size == 2
+  expect numbered_rows(seen_by("Ann", game.both_pass())) == entries + parrots
+}
+
+test "a /done just after a step ends passes the next, but an entry is still accepted" {
+  var game = ready_to_teach()
+  _ = game.type_in("Ann", "my horse is on fire\n/done")
+  expect game.reply_to("Bob", "a b c d\ne f g h\ni j k l").contains("WRITE:")
+  expect game.reply_to("Bob", "/done") == "Bob is done. Waiting for Ann."
+  expect game.reply_to("Bob", "fire on horse")
+    == `Your entry is "fire on horse". Type another to change it.`
+  expect game.reply_to("Ann", "").contains("\nWRITE: Type one new line")
+}

@@ -5,8 +5,11 @@ import tasks
 import unicode
 import server/scenarios { checkpoint, close, send_sigterm, wait, write_bytes, write_bytes_until }
 
-fn with_server(scenario: fn()) {
-  scenarios.run(main, settings: ["--listen", "127.0.0.1:8090"], scenario)
+fn with_server(scenario: fn()) { with_options("", scenario) }
+
+fn with_options(options: Str, scenario: fn()) {
+  arguments = "--listen 127.0.0.1:8090 {options}"
+  scenarios.run(main, settings: arguments.words().list(), scenario)
 }
 
 // Sends text on the named connection, which stays open, and returns what arrives within a second.
@@ -400,8 +403,7 @@ fn scraps_on(screen: Str) -> List<Text> {
 
 test "--scraps sets how many each player overhears" with scenarios {
   (option, for_teachers, for_cy) = each(("", 3, 3), ("--scraps 5", 3, 5), ("--scraps 0", 0, 0))
-  arguments = "--listen 127.0.0.1:8090 {option}"
-  scenarios.run(main, settings: arguments.words().list(), () => {
+  with_options(option, () => {
     for name in ["Ann", "Bob", "Cy"] { _ = sit(name) }
     _ = send("Ann", "/start\na1 a2 a3 a4\nb1 b2 b3 b4\nc1 c2 c3 c4\n")
     _ = send("Bob", "d1 d2 d3 d4\ne1 e2 e3 e4\nf1 f2 f3 f4\n")
@@ -477,5 +479,95 @@ test "case never tells two names or two tables apart, in any script" with scenar
     }
 
     expect split == []
+  })
+}
+
+test "a --scenes or a --time that's out of range is refused" with scenarios {
+  (option, complaint) = each(
+    ("--scenes 0", "--scenes must be 1 to 9"),
+    ("--scenes 10", "--scenes must be 1 to 9"),
+    ("--time 999ms", "--time has to be at least 1s"),
+  )
+  scenarios.run(main, autostart: false, () => {
+    result = scenarios.run_command("--listen 127.0.0.1:8090 {option}")
+    expect result.exit_code == 2 and result.stderr.contains(complaint)
+  })
+}
+
+test "a step can be as short as a second" with scenarios {
+  with_options("--time 1s", () => {
+    for name in ["Ann", "Bob"] { _ = sit(name) }
+    expect send("Ann", "/start\n").contains("Each step has a limit of 1s.\n")
+  })
+}
+
+test "--scenes 9 gives nine different scenes" with scenarios {
+  with_options("--scenes 9", () => {
+    for name in ["Ann", "Bob"] { _ = sit(name) }
+    var screen = send("Ann", "/start\n")
+
+    // Nobody teaches, so there are just nine teachings and the eight pauses between them.
+    for _ in 0..17 {
+      _ = send("Bob", "/done\n")
+      screen.add(send("Ann", "/done\n"))
+    }
+
+    headings = screen.lines().filter(row => row.starts_with("=== SCENE"))
+    expect headings.map(row => Text(row.cut(':').0))
+      == List.filled_by(9, at => "=== SCENE {at + 1} OF 9")
+    expect Set.of(headings.filter_map(row => row.cut(':').1)).size == 9
+    expect screen.contains("=== CURTAIN")
+  })
+}
+
+// The server looks at its clocks twice a second.
+fn is_about(elapsed: Duration, expected: Duration) -> Bool {
+  expected <= elapsed <= expected + 750ms
+}
+
+test "players are warned 20 seconds before the end of a step, if it's longer than that"
+    with scenarios {
+  time = each(20s, 21s)
+  with_options("--time {time}", () => {
+    for name in ["Ann", "Bob"] { _ = sit(name) }
+    start = Clock.monotonic()
+    _ = send("Ann", "/start\n")
+    _ = receive("Bob")
+    if time == 21s {
+      expect send_until("Ann", "", "\n") == "Hurry! 20 seconds left.\n"
+      expect is_about(Clock.monotonic() - start, 1s)
+      expect receive("Bob") == "Hurry! 20 seconds left.\n"
+    }
+
+    expect send_until("Ann", "", "\n").starts_with("Time's up!\n")
+    expect is_about(Clock.monotonic() - start, time)
+    expect receive("Bob").starts_with("Time's up!\n")
+  })
+}
+
+test "a line can have 256 bytes, and a longer one isn't taught" with scenarios {
+  with_server(() => {
+    for name in ["Ann", "Bob"] { _ = sit(name) }
+    _ = send("Ann", "/start\n")
+    longest = "a b c {"d".repeat(250)}"
+    expect send("Ann", "{longest}\n") == "Squawk! \"{longest}\" (1 of 3)\n"
+    expect send("Ann", "{longest}d\n") == "That line is too long.\n"
+    expect send("Ann", "e f g h\n") == "Squawk! \"e f g h\" (2 of 3)\n"
+  })
+}
+
+test "names that only sat down and left fill a table until its game ends" with scenarios {
+  with_options("--scenes 1", () => {
+    for name in ["Ann", "Bob"] { _ = sit(name) }
+    _ = send("Ann", "/start\n")
+    for i in 0..8 {
+      expect send("p{i}", "p{i}\nglobe\n/quit\n").contains("Welcome")
+    }
+
+    expect sit("Cy").contains("All 10 seats at that table are taken.\n")
+
+    _ = send("Ann", "/done\n")
+    expect send("Bob", "/done\n").contains("=== CURTAIN")
+    expect sit("Cy").contains("At the table: Ann, Bob, Cy.\n")
   })
 }
