@@ -289,7 +289,7 @@ test "every reveal keeps the rules, however the players behave" {
   var rng = random.new(each(0..10)), now = Clock.monotonic()
   word_count = each(2, 5, 20)
   scrap_count = each(0, 2, 5)
-  var game = Game(Settings { scene_count: 3, phase_time: 60s, scrap_count }, rng.next())
+  var game = Game(Settings { scene_count: 3, step_time: 60s, scrap_count }, rng.next())
   var audience = Audience { scrap_count }, present = Set<Text>()
   names: List<Text> = ["Ann", "Bob", "Cy", "Di"]
   for _ in 0..1500 {

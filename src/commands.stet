@@ -1,7 +1,7 @@
 // What a seated player can type, apart from /quit, which the connection handles.
 
 pub type Command =
-  | say(Text)  // a lesson, an entry or a vote, depending on the phase
+  | say(Text)  // a lesson, an entry or a vote, depending on the step
   | blank
   | start
   | done

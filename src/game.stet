@@ -16,7 +16,7 @@ pub const max_players = 10
 const warning_time = 20s
 
 pub type SceneCount = Int where 1 <= it <= 9
-pub data Settings { scene_count: SceneCount, phase_time: Duration, scrap_count: ScrapCount }
+pub data Settings { scene_count: SceneCount, step_time: Duration, scrap_count: ScrapCount }
 
 pub data Message { to: Text, text: Text }
 pub type SeatRefusal = name_taken | table_full
@@ -30,10 +30,10 @@ data Seat {
   score: Int = 0,
   is_here: Bool = false,
   role: Role = :player,
-  is_done: Bool = false,  // The phase needn't wait for this player.
+  is_done: Bool = false,  // The step needn't wait for this player.
 }
 
-type Phase = lobby | teaching | writing(Entries) | voting(Ballot) | between_scenes
+type Step = lobby | teaching | writing(Entries) | voting(Ballot) | between_scenes
 
 data Timer { deadline: MonotonicTime, needs_warning: Bool }
 
@@ -41,7 +41,7 @@ pub type Game {
   settings: Settings,
   rng: Rng,
   seats: List<Seat> = [],
-  phase: Phase = :lobby,
+  step: Step = :lobby,
   timer: Timer? = none,       // The lobby has none.
   program: List<Scene> = [],  // this game's scenes, in order
   scene_number: Size = 0,     // counted from 1
@@ -53,24 +53,24 @@ pub type Game {
   overheard: Frozen<Overheard> = Frozen.of(Overheard()),
   messages: List<Message> = [],
 }
-  claim if @phase is :writing(entries) { entries.suit(@parrot) }
-  claim if @phase is :voting(ballot) { ballot.suits(@parrot) }
+  claim if @step is :writing(entries) { entries.suit(@parrot) }
+  claim if @step is :voting(ballot) { ballot.suits(@parrot) }
 
   // Nothing that was typed outlasts its game, however that ends.
-  claim if @phase is :lobby { @parrot.lessons.is_empty() and @parrot.performed.is_empty() }
-  claim if @phase is :lobby { @overheard.latest.is_empty() and @overheard.spent.is_empty() }
+  claim if @step is :lobby { @parrot.lessons.is_empty() and @parrot.performed.is_empty() }
+  claim if @step is :lobby { @overheard.latest.is_empty() and @overheard.spent.is_empty() }
 
   // Until the game ends, no line that has been on a ballot is forgotten, so none is on another.
   claim every pub method {
-    @phase is :lobby or every line in (old self).staged() { @staged().has(line) }
+    @step is :lobby or every line in (old self).staged() { @staged().has(line) }
   }
 
   // The parrot learns only what `act` says it does.
-  claim every pub method except [act] { @phase is :lobby or @parrot.lessons == old @parrot.lessons }
+  claim every pub method except [act] { @step is :lobby or @parrot.lessons == old @parrot.lessons }
 
   // While a step lasts, only a command can change an entry or a vote.
   claim every pub method except [act] {
-    if @steps_left() == (old self).steps_left() { identical(@phase, old @phase) }
+    if @steps_left() == (old self).steps_left() { identical(@step, old @step) }
   }
 
   // Only a command can change what a player has earned. So when a vote ends, however that happens,
@@ -85,11 +85,11 @@ pub type Game {
   claim every pub method { @settings == old @settings }
 
   // Seats are held until the game ends, and no two can earn the same points.
-  claim every pub method except [join] { @phase is :lobby or @names() == (old self).names() }
+  claim every pub method except [join] { @step is :lobby or @names() == (old self).names() }
   claim @seats.all_distinct(seat => seat.name)
 
   // Only `join` makes a watcher, who goes on watching just until the scene ends.
-  claim @phase is :writing(_) | :voting(_) or @has_no_watchers()
+  claim @step is :writing(_) | :voting(_) or @has_no_watchers()
   claim every pub method except [join] { @keeps_watchers_of(old self) }
 
   // Once the writing has begun, nobody comes into play until the scene ends. So whoever writes or
@@ -122,7 +122,7 @@ pub fn Game.is_deserted(self) -> Bool { @present().is_empty() }
 // The most steps that this game can still take, counting the one that it's in.
 pub fn Game.steps_left(self) -> Int {
   later_scenes = max(@program.size - @scene_number, 0)
-  match @phase {
+  match @step {
     :lobby => 0
     :teaching => 4 * later_scenes + 3
     :writing(_) => 4 * later_scenes + 2
@@ -137,7 +137,7 @@ pub fn Game.take_messages(edit self) -> List<Message> { replace(edit @messages, 
 // gets their seat back, with its score. Its entry and its vote stand.
 pub fn Game.join(edit self, typed_name: Str) -> Text fails SeatRefusal {
   claim @stays_at(old self)
-  claim identical(@phase, old @phase) and @seats.size >= old @seats.size
+  claim identical(@step, old @step) and @seats.size >= old @seats.size
   claim every at, seat in @seats {
     if (old @seats).get(at) is some(was) {
       if succeeds and result == was.name {
@@ -176,14 +176,14 @@ pub fn Game.join(edit self, typed_name: Str) -> Text fails SeatRefusal {
   name = @seats[at].name
   @announce("{name} sits down.")
   @seats[at].is_here = true
-  if @phase is :teaching { @inherited[name] = @lesson_count(name) }
-  if @phase is :writing(_) | :voting(_) {
+  if @step is :teaching { @inherited[name] = @lesson_count(name) }
+  if @step is :writing(_) | :voting(_) {
     @seats[at].role = if held_at is none { :watcher_in_new_seat } else { :watcher_in_held_seat }
   }
 
   @tell(name, "\n{screens.help(@settings.scrap_count)}\n")
   @tell(name, "Welcome, {name}! At the table: {@present().join(", ")}.")
-  if @phase is not :lobby { @tell(name, @scene_heading()) }
+  if @step is not :lobby { @tell(name, @scene_heading()) }
   @prompt(name)
   name
 }
@@ -198,7 +198,7 @@ fn Game.add_seat(edit self, name: Str) -> Size fails SeatRefusal {
 
 pub fn Game.leave(edit self, name: Str, now: MonotonicTime) {
   claim if @is_contest_on() { not @is_playing(name) }
-  claim if (old self).is_settled() and old @phase is not :lobby {
+  claim if (old self).is_settled() and old @step is not :lobby {
     if (old self).awaits_someone_but(name) {
       @stays_at(old self)
     } else {
@@ -207,7 +207,7 @@ pub fn Game.leave(edit self, name: Str, now: MonotonicTime) {
   }
 
   @seat(name).is_here = false
-  if @phase is :lobby { @free_empty_seats() }
+  if @step is :lobby { @free_empty_seats() }
   @announce("{name} has left.")
   @advance(now)
 }
@@ -218,27 +218,23 @@ fn Game.present(self) -> List<Text> { @seats.filter(seat => seat.is_here).map(se
 
 pub fn Game.act(edit self, name: Str, command: Command, now: MonotonicTime) {
   // A lesson is a line that its teacher typed while teaching, in this game, and hasn't taken back.
-  claim if old @phase is :lobby and @phase is not :lobby {
+  claim if old @step is :lobby and @step is not :lobby {
     @parrot.lessons.is_empty() and @parrot.performed.is_empty()
   }
 
-  claim @phase is :lobby
+  claim @step is :lobby
     or @parrot.lessons == old @parrot.lessons
-    or (old @phase is :teaching
+    or (old @step is :teaching
       and command is :say(typed)
       and @parrot.lessons
         == old @parrot.lessons + [Lesson { teacher: name, line: parse_line(typed) }])
-    or (old @phase is :teaching and command is :undo and @lacks_latest_line_of(old self, name))
+    or (old @step is :teaching and command is :undo and @lacks_latest_line_of(old self, name))
 
   claim if command is :undo and (old self).is_settled() { @is_after_undo(old self, name) }
 
   // /undo costs one lesson at most, and never another player's, or one from a teaching that's over.
-  claim if command is :undo and @phase is not :lobby {
-    closed_count = if old @phase is :teaching {
-      old @first_lesson
-    } else {
-      old @parrot.lessons.size
-    }
+  claim if command is :undo and @step is not :lobby {
+    closed_count = if old @step is :teaching { old @first_lesson } else { old @parrot.lessons.size }
 
     @parrot.lessons.size >= old @parrot.lessons.size - 1
       and @parrot.lessons.first_items(closed_count)
@@ -252,7 +248,7 @@ pub fn Game.act(edit self, name: Str, command: Command, now: MonotonicTime) {
   claim @keeps_earnings_of((old self).after_response(name, command))
 
   // A step ends just when nobody is left to wait for, so no player can end it for another.
-  claim if (old self).is_settled() and old @phase is not :lobby {
+  claim if (old self).is_settled() and old @step is not :lobby {
     if (old self).after_response(name, command).awaits_someone() {
       @stays_at(old self) and identical(self, (old self).after_response(name, command))
     } else {
@@ -260,7 +256,7 @@ pub fn Game.act(edit self, name: Str, command: Command, now: MonotonicTime) {
     }
   }
 
-  claim if (old self).is_settled() and old @phase is not :lobby {
+  claim if (old self).is_settled() and old @step is not :lobby {
     if (old self).awaits_someone_but(name) {
       @stays_at(old self)
     } else {
@@ -269,29 +265,29 @@ pub fn Game.act(edit self, name: Str, command: Command, now: MonotonicTime) {
   }
 
   @respond(name, command)
-  prove if old @phase is :lobby and @phase is not :lobby { @awaits_someone() }
+  prove if old @step is :lobby and @step is not :lobby { @awaits_someone() }
   @advance(now)
 }
 
-// Takes a command, but leaves it to `advance` to end the phase.
+// Takes a command, but leaves it to `advance` to end the step.
 fn Game.respond(edit self, name: Str, command: Command) {
   claim @names() == (old self).names()
   claim @keeps_watchers_of(old self) and @staged() == (old self).staged()
   claim identical(@overheard, old @overheard)
   claim @keeps_scene_start_of(old self)
-  claim if old @phase is :lobby and @phase is not :lobby {
-    @phase is :teaching and every seat in @seats { seat.score == 0 }
+  claim if old @step is :lobby and @step is not :lobby {
+    @step is :teaching and every seat in @seats { seat.score == 0 }
   } else {
     every at, seat in @seats { seat.score == (old @seats)[at].score }
   }
 
-  claim if old @phase is :lobby {
+  claim if old @step is :lobby {
     old @timer is not none or @timer is none
   } else {
     @stays_at(old self)
   }
 
-  claim if old @phase is not :lobby {
+  claim if old @step is not :lobby {
     every at, seat in @seats {
       was = (old @seats)[at]
       seat == was or (was.name == name and seat == Seat { ..was, is_done: command is not :undo })
@@ -300,16 +296,16 @@ fn Game.respond(edit self, name: Str, command: Command) {
 
   claim if command is :undo { @is_after_undo(old self, name) }
 
-  claim if command is :done and old @phase is not :lobby {
+  claim if command is :done and old @step is not :lobby {
     @awaits_someone() == (old self).awaits_someone_but(name)
   }
 
-  claim old @phase is :lobby or @keeps_command_private(old self, name)
+  claim old @step is :lobby or @keeps_command_private(old self, name)
 
   // What a player says becomes their entry or their vote if it's allowed, and changes no other.
   spec is_playing = (old self).is_playing(name)
-  claim if old @phase is :writing(before) {
-    @phase is :writing(after)
+  claim if old @step is :writing(before) {
+    @step is :writing(after)
       and if is_playing and command is :say(typed) and @parrot.accepts(parse_line(typed)) {
         is_put(after.by_author, before.by_author, name, parse_line(typed))
       } else {
@@ -317,8 +313,8 @@ fn Game.respond(edit self, name: Str, command: Command) {
       }
   }
 
-  claim if old @phase is :voting(before) {
-    @phase is :voting(after)
+  claim if old @step is :voting(before) {
+    @step is :voting(after)
       and after.lines == before.lines
       and identical(after.entries, before.entries)
       and if is_playing
@@ -333,7 +329,7 @@ fn Game.respond(edit self, name: Str, command: Command) {
 
   match command {
     :say(typed) => @hear(name, typed)
-    :blank => if @phase is :between_scenes { @pass(name) } else { @prompt(name) }
+    :blank => if @step is :between_scenes { @pass(name) } else { @prompt(name) }
     :start => @start(name)
     :done => @pass(name)
     :undo => @take_back(name)
@@ -372,19 +368,19 @@ pub fn Game.tick(edit self, now: MonotonicTime) {
     @tell_each(@awaited(), "Hurry! {warning_time.seconds()} seconds left.")
   } else {
     @announce("Time's up!")
-    @end_phase()
+    @end_step()
     @advance(now)
   }
 }
 
 fn Game.start(edit self, name: Str) {
-  claim old @phase is :lobby
+  claim old @step is :lobby
     or @messages == old @messages + [Message { to: name, text: "A game is already under way." }]
   claim identical(@overheard, old @overheard)
   claim @keeps_scene_start_of(old self)
   claim @names() == (old self).names()
-  claim if old @phase is :lobby and @phase is not :lobby {
-    @phase is :teaching
+  claim if old @step is :lobby and @step is not :lobby {
+    @step is :teaching
       and @timer is none
       and @parrot.lessons.is_empty()
       and @parrot.performed.is_empty()
@@ -393,7 +389,7 @@ fn Game.start(edit self, name: Str) {
     identical(self, Game { ..old self, messages: @messages })
   }
 
-  if @phase is not :lobby { return @tell(name, "A game is already under way.") }
+  if @step is not :lobby { return @tell(name, "A game is already under way.") }
   if @present().size < min_players {
     return @tell(name, "A game needs at least {min_players} players.")
   }
@@ -402,13 +398,13 @@ fn Game.start(edit self, name: Str) {
   @scene_number = 0
   for edit seat in @seats { seat.score = 0 }
   prove @names() == (old self).names()
-  @announce("{name} raises the curtain! Each step has a limit of {@settings.phase_time}.")
+  @announce("{name} raises the curtain! Each step has a limit of {@settings.step_time}.")
   @open_scene()
 }
 
 // Watching the list grow would show what the others are typing.
 fn Game.show_words(edit self, name: Str) {
-  if @phase is :teaching {
+  if @step is :teaching {
     return @tell(name, "The parrot keeps its words to itself until teaching ends.")
   }
 
@@ -417,14 +413,14 @@ fn Game.show_words(edit self, name: Str) {
 
 // A watcher's seat may have scraps, but they're the secret of whoever left it.
 fn Game.scraps_shown_to(self, name: Str) -> List<Scrap> {
-  if @phase is :writing(_) and @seat(name).is_playing() { @overheard.scraps_of(name) } else { [] }
+  if @step is :writing(_) and @seat(name).is_playing() { @overheard.scraps_of(name) } else { [] }
 }
 
 fn Game.hear(edit self, name: Str, typed: Str) {
   claim @keeps_command_private(old self, name)
 
   if not @seat(name).is_playing() { return @prompt(name) }
-  match @phase {
+  match @step {
     :lobby | :between_scenes => @prompt(name)
     :teaching => @teach(name, typed)
     :writing(_) => @write(name, typed)
@@ -433,7 +429,7 @@ fn Game.hear(edit self, name: Str, typed: Str) {
 }
 
 fn Game.teach(edit self, name: Str, typed: Str) {
-  proved require @phase is :teaching
+  proved require @step is :teaching
   spec is_taught = (old self).taught_by(name) != 3 and 4 <= parse_line(typed).size <= 12
   claim @taught_by(name) == (old self).taught_by(name) + if is_taught { 1 } else { 0 }
   claim @seats
@@ -482,7 +478,7 @@ fn Game.take_back(edit self, name: Str) {
 
   claim @keeps_command_private(old self, name)
 
-  if @phase is not :teaching or not @seat(name).is_playing() {
+  if @step is not :teaching or not @seat(name).is_playing() {
     return @tell(name, "You can only take back a line while teaching.")
   }
 
@@ -542,7 +538,7 @@ fn Game.write(edit self, name: Str, typed: Str) {
     == if @parrot.accepts(parse_line(typed)) { finished(old @seats, name) } else { old @seats }
   claim @keeps_command_private(old self, name)
 
-  :writing(entries) = edit @phase else panic("entries are only taken while writing")
+  :writing(entries) = edit @step else panic("entries are only taken while writing")
   line = parse_line(typed)
   entries.submit(@parrot, name, line) catch reason { return @tell(name, screens.objection(reason)) }
   @tell(name, screens.entry_accepted(line))
@@ -550,7 +546,7 @@ fn Game.write(edit self, name: Str, typed: Str) {
 }
 
 fn Game.vote(edit self, name: Str, typed: Str) {
-  claim old @phase is :voting(ballot)
+  claim old @step is :voting(ballot)
     and @answers(
       old self,
       name,
@@ -565,7 +561,7 @@ fn Game.vote(edit self, name: Str, typed: Str) {
       },
     )
   claim @seats
-    == if old @phase is :voting(ballot)
+    == if old @step is :voting(ballot)
         and typed.to_int() is some(number)
         and ballot.allows_vote(name, number) {
           finished(old @seats, name)
@@ -575,7 +571,7 @@ fn Game.vote(edit self, name: Str, typed: Str) {
 
   claim @keeps_command_private(old self, name)
 
-  :voting(ballot) = edit @phase else panic("votes are only taken while voting")
+  :voting(ballot) = edit @step else panic("votes are only taken while voting")
   how = screens.how_to_vote(ballot.lines.size)
   number = typed.to_int() else return @tell(name, how)
   ballot.vote(name, number) catch refusal {
@@ -591,7 +587,7 @@ fn Game.vote(edit self, name: Str, typed: Str) {
 
 // A player whom nobody is waiting for is told where things stand.
 fn Game.pass(edit self, name: Str) {
-  if @phase is not :lobby and @seat(name).is_awaited() { @finish(name) } else { @prompt(name) }
+  if @step is not :lobby and @seat(name).is_awaited() { @finish(name) } else { @prompt(name) }
 }
 
 fn Game.finish(edit self, name: Str) {
@@ -627,21 +623,21 @@ fn Game.awaited(self) -> List<Text> {
   @seats.filter(seat => seat.is_awaited()).map(seat => seat.name)
 }
 
-// Ends each phase that has nobody left to wait for, and starts the clock on a new one.
+// Ends each step that has nobody left to wait for, and starts the clock on a new one.
 fn Game.advance(edit self, now: MonotonicTime) {
   claim @keeps_earnings_of(old self) and @keeps_watchers_of(old self)
   claim @keeps_contest_of(old self) and @keeps_scraps_of(old self)
   claim @keeps_scene_start_of(old self)
-  claim @phase is :lobby or @parrot.lessons == old @parrot.lessons
-  claim @phase is :lobby or every line in (old self).staged() { @staged().has(line) }
-  claim if @phase is :writing(_) | :voting(_) { old @phase is not :between_scenes }
-  claim if old @phase is not :lobby or old @timer is none { @is_settled() }
-  claim if old @phase is :lobby or (old self).awaits_someone() {
+  claim @step is :lobby or @parrot.lessons == old @parrot.lessons
+  claim @step is :lobby or every line in (old self).staged() { @staged().has(line) }
+  claim if @step is :writing(_) | :voting(_) { old @step is not :between_scenes }
+  claim if old @step is not :lobby or old @timer is none { @is_settled() }
+  claim if old @step is :lobby or (old self).awaits_someone() {
     identical(self, Game { ..old self, timer: @timer })
-      and if old @phase is :lobby or old @timer is not none {
+      and if old @step is :lobby or old @timer is not none {
         @timer == old @timer
       } else {
-        @deadline() == now + @settings.phase_time
+        @deadline() == now + @settings.step_time
       }
   } else {
     @moves_on_from(old self, now)
@@ -649,46 +645,46 @@ fn Game.advance(edit self, now: MonotonicTime) {
 
   claim terminates
 
-  while @phase is not :lobby and @awaited().is_empty() {
+  while @step is not :lobby and @awaited().is_empty() {
     invariant identical(self, old self)
-      or (old @phase is not :lobby
+      or (old @step is not :lobby
         and not (old self).awaits_someone()
         and @steps_left() < (old self).steps_left()
         and @timer is none)
     invariant @keeps_contest_of(old self) and @keeps_scraps_of(old self)
     invariant @keeps_scene_start_of(old self)
-    invariant if @phase is :teaching { identical(self, old self) or @awaits_someone() }
-    invariant if @phase is :writing(_) | :voting(_) { old @phase is not :between_scenes }
+    invariant if @step is :teaching { identical(self, old self) or @awaits_someone() }
+    invariant if @step is :writing(_) | :voting(_) { old @step is not :between_scenes }
     decreases @steps_left()
 
-    @end_phase()
+    @end_step()
   }
 
-  if @phase is not :lobby and @timer is none {
-    time = @settings.phase_time
+  if @step is not :lobby and @timer is none {
+    time = @settings.step_time
     @timer = Timer { deadline: now + time, needs_warning: time > warning_time }
   }
 }
 
-fn Game.end_phase(edit self) {
+fn Game.end_step(edit self) {
   claim @keeps_earnings_of(old self) and @keeps_watchers_of(old self)
   claim @keeps_contest_of(old self) and @keeps_scraps_of(old self)
   claim @keeps_scene_start_of(old self)
-  claim if @phase is :teaching { @awaits_someone() }
-  claim if @phase is :writing(_) { old @phase is :teaching }
-  claim @phase is :lobby or @names() == (old self).names()
-  claim if @phase is :writing(entries) { entries.by_author.is_empty() }
-  claim if @phase is :voting(ballot) {
-    old @phase is :writing(entries)
+  claim if @step is :teaching { @awaits_someone() }
+  claim if @step is :writing(_) { old @step is :teaching }
+  claim @step is :lobby or @names() == (old self).names()
+  claim if @step is :writing(entries) { entries.by_author.is_empty() }
+  claim if @step is :voting(ballot) {
+    old @step is :writing(entries)
       and identical(ballot.entries, entries.by_author)
       and ballot.votes.is_empty()
   }
 
-  claim old @phase is :lobby or (@steps_left() < (old self).steps_left() and @timer is none)
-  claim @phase is :lobby or @parrot.performed == (old self).staged()
-  claim @phase is :lobby or @parrot.lessons == old @parrot.lessons
+  claim old @step is :lobby or (@steps_left() < (old self).steps_left() and @timer is none)
+  claim @step is :lobby or @parrot.performed == (old self).staged()
+  claim @step is :lobby or @parrot.lessons == old @parrot.lessons
 
-  match @phase {
+  match @step {
     :lobby => {}
     :teaching => @open_writing()
     :writing(entries) => @open_vote(entries)
@@ -699,8 +695,8 @@ fn Game.end_phase(edit self) {
 
 fn Game.open_scene(edit self) {
   proved require @has_no_watchers()
-  claim @phase is :lobby or (@phase is :teaching and @awaits_someone())
-  claim if (old self).present().size >= 2 { @phase is :teaching and @names() == (old self).names() }
+  claim @step is :lobby or (@step is :teaching and @awaits_someone())
+  claim if (old self).present().size >= 2 { @step is :teaching and @names() == (old self).names() }
 
   if @present().size < min_players {
     @announce("There are too few players to go on.")
@@ -715,7 +711,7 @@ fn Game.open_scene(edit self) {
 }
 
 fn Game.open_writing(edit self) {
-  proved require @phase is :teaching
+  proved require @step is :teaching
   claim if @is_contest_on() { @has_dealt_after(old @overheard) }
 
   if @parrot.lessons.size == @first_lesson {
@@ -744,8 +740,8 @@ fn Game.open_vote(edit self, entries: Entries) {
 
 fn Game.reveal_ballot(edit self, ballot: Ballot) {
   proved require ballot.suits(@parrot)
-  claim @phase is :between_scenes | :lobby
-  claim @phase is :lobby or @names() == (old self).names()
+  claim @step is :between_scenes | :lobby
+  claim @step is :lobby or @names() == (old self).names()
   claim every seat in @seats {
     any was in old @seats {
       was.name == seat.name and seat.score == was.score + ballot.points(was.name)
@@ -756,12 +752,12 @@ fn Game.reveal_ballot(edit self, ballot: Ballot) {
   @close_scene(screens.the_reveal(ballot, @parrot, @overheard))
 
   // This comes last, since the lines of a ballot that's still open have to be new.
-  if @phase is not :lobby { @parrot.edit_value(parrot => parrot.retire(ballot.lines)) }
+  if @step is not :lobby { @parrot.edit_value(parrot => parrot.retire(ballot.lines)) }
 }
 
 fn Game.close_scene(edit self, outcome: Str) {
-  claim @phase is :between_scenes | :lobby
-  claim @phase is :lobby or @names() == (old self).names()
+  claim @step is :between_scenes | :lobby
+  claim @step is :lobby or @names() == (old self).names()
   claim @keeps_scores_of(old self)
 
   for edit seat in @seats { seat.role = :player }
@@ -773,12 +769,12 @@ fn Game.close_scene(edit self, outcome: Str) {
 
 fn Game.end_game(edit self) {
   proved require @has_no_watchers()
-  claim @phase is :lobby
+  claim @step is :lobby
   claim @keeps_scores_of(old self)
 
   @announce(screens.curtain_call(@standings()))
   @free_empty_seats()
-  @phase = :lobby
+  @step = :lobby
   @parrot = Frozen.of(Parrot())
   @overheard = Frozen.of(Overheard())
   @begin(:lobby)
@@ -789,15 +785,15 @@ fn Game.standings(self) -> List<Standing> {
   @seats.map(seat => Standing { name: seat.name, score: seat.score }).sorted_by(each => -each.score)
 }
 
-fn Game.begin(edit self, take phase: Phase) {
-  proved require if phase is :writing(entries) { entries.suit(@parrot) }
-  proved require if phase is :voting(ballot) { ballot.suits(@parrot) }
-  proved require if phase is :lobby { @phase is :lobby }
-  proved require phase is :writing(_) | :voting(_) or @has_no_watchers()
-  claim identical(self, Game { ..old self, phase, timer: none, seats: @seats, messages: @messages })
+fn Game.begin(edit self, take step: Step) {
+  proved require if step is :writing(entries) { entries.suit(@parrot) }
+  proved require if step is :voting(ballot) { ballot.suits(@parrot) }
+  proved require if step is :lobby { @step is :lobby }
+  proved require step is :writing(_) | :voting(_) or @has_no_watchers()
+  claim identical(self, Game { ..old self, step, timer: none, seats: @seats, messages: @messages })
   claim @seats == (old @seats).map(seat => Seat { ..seat, is_done: false })
 
-  @phase = phase
+  @step = step
   @timer = none
   for edit seat in @seats { seat.is_done = false }
   for name in @present() { @prompt(name) }
@@ -831,7 +827,7 @@ fn Game.status(self, name: Str) -> Text? {
 
 fn Game.request(self, name: Str) -> Text {
   is_watching = not @seat(name).is_playing()
-  match @phase {
+  match @step {
     :lobby => "When everyone is here, type /start."
     :teaching => screens.teaching_prompt(@scene(), @lessons_left(name), @settings.scrap_count)
     :writing(_) if is_watching => screens.watching_the_writing(@parrot.vocabulary())

@@ -6,7 +6,7 @@ fn table_of(
   scrap_count: ScrapCount = 3,
   seed: Int = 1,
 ) -> Game {
-  var game = Game(Settings { scene_count, phase_time: 60s, scrap_count }, seed)
+  var game = Game(Settings { scene_count, step_time: 60s, scrap_count }, seed)
   for name in names {
     _ = game.join(name) catch _ { panic("a seat was refused") }
   }
@@ -116,7 +116,7 @@ fn ready_to_vote(scene_count: SceneCount = 2) -> Game {
 
 // Votes for a line by its words, and returns what the voter sees.
 fn Game.vote_for(edit self, name: Str, line: Str) -> Text {
-  :voting(ballot) = @phase else panic("there's no vote")
+  :voting(ballot) = @step else panic("there's no vote")
   number = 1 + (ballot.lines.find(parse_line(line)) else panic("it isn't on the ballot"))
   @reply_to(name, "{number}")
 }
@@ -157,7 +157,7 @@ test "the parrot remembers earlier scenes, and the next game starts afresh" {
   var game = ready_to_vote()
   _ = game.vote_for("Ann", "the soup is on fire")
   _ = game.all_pass()
-  expect game.phase is :between_scenes
+  expect game.step is :between_scenes
   for name in ["Ann", "Bob", "Cy"] { _ = game.type_in(name, "") }
   _ = game.type_in("Cy", "this cake is a lie")
   expect game.all_pass().contains("cake  cold  fire")
@@ -180,7 +180,7 @@ test "the parrot's lines come from this scene, though the last has better ones l
   _ = game.all_pass()
   _ = game.type_in("Ann", "my soup is cold")
   _ = game.all_pass()
-  :voting(ballot) = game.phase else panic("there's no vote")
+  :voting(ballot) = game.step else panic("there's no vote")
   expect ballot.lines.map(line => show_line(line)).sorted()
     == ["my soup is cold", "one two three", "two three four"]
 }
@@ -395,7 +395,7 @@ test "between scenes, Enter tells a player who's ready whom they're waiting for"
   expect game.reply_to("Ann", "").contains("You're done. Waiting for Bob, Cy.")
 }
 
-// The game is at each of its phases in turn. Ann is done, Bob isn't, and Di has just arrived.
+// The game is at each of its steps in turn. Ann is done, Bob isn't, and Di has just arrived.
 test "whatever anyone types, whenever they do, they get an answer" {
   var game = table_of(["Ann", "Bob", "Cy"])
   for typed in ["/start", "my horse is on fire", "my fire is horse", "/done"][..each(0..5)] {
@@ -443,7 +443,7 @@ test "with one connection, nobody can vote for their own entry, whatever names t
   _ = game.type_in("Bob", "the horse is cold")
   _ = game.type_in("Cy", "/done")
   name = game.change_seats(name)
-  :voting(ballot) = game.phase else panic("there's no vote")
+  :voting(ballot) = game.step else panic("there's no vote")
   for line in mine.filter(line => ballot.lines.has(parse_line(line))) {
     expect not game.vote_for(name, line).starts_with("You voted for")
   }
@@ -906,7 +906,7 @@ test "a game goes on just as if the lines that were taken back had never been ta
 
     entry = some_line(edit rng, ["a", "b", "c"])
     expect plain.type_in("Ann", entry) == mended.type_in("Ann", entry)
-    while plain.phase is not :teaching | :lobby {
+    while plain.step is not :teaching | :lobby {
       name = plain.awaited()[0]
       expect plain.type_in(name, "/done") == mended.type_in(name, "/done")
     }

@@ -23,7 +23,7 @@ fn main() {
   Options { listen: address, scenes, time, scraps } = cli.read<Options>("parrot")
   if time < 1s { fail cli.invalid("parrot", "--time has to be at least 1s") }
   with Shared =
-      theater.new(Settings { scene_count: scenes, phase_time: time, scrap_count: scraps }) {
+      theater.new(Settings { scene_count: scenes, step_time: time, scrap_count: scraps }) {
     has_listened = listener.serve(
       address.host,
       address.port,

@@ -66,7 +66,7 @@ test "/quit leaves at either opening question, but quit is a name" with scenario
   })
 }
 
-// These lines take Ann through each question and refusal, and then each phase of a scene.
+// These lines take Ann through each question and refusal, and then each step of a scene.
 test "/quit leaves wherever a player is, however it's typed" with scenarios {
   lines = ["?", "Bob", "?", "globe", "Ann", "globe", "/start", "a b c d\n/done", "c b a", "/done"]
   count = each(0..lines.size + 1)

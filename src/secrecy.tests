@@ -21,7 +21,7 @@ data Worlds {
 }
 
 fn Worlds.new(seed: Int, scrap_count: ScrapCount) -> Worlds {
-  var game = Game(Settings { scene_count: 2, phase_time: 60s, scrap_count }, seed)
+  var game = Game(Settings { scene_count: 2, step_time: 60s, scrap_count }, seed)
   for name in ["Ann", "Zed"] + others {
     _ = game.join(name) catch _ { panic("a seat was refused") }
   }

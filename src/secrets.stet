@@ -16,16 +16,16 @@ spec fn Game.looks_like(self, other: Game, viewer: Text) -> Bool {
     and @program == other.program
     and @scene_number == other.scene_number
     and @parrot.performed == other.parrot.performed
-    and match @phase {
+    and match @step {
       :lobby | :between_scenes => false
-      :teaching => other.phase is :teaching
+      :teaching => other.step is :teaching
         and @taught_by(viewer) == other.taught_by(viewer)
         and if @is_playing(viewer) { @shares_own_lessons_with(other, viewer) }
-      :writing(_) => other.phase is :writing(_)
+      :writing(_) => other.step is :writing(_)
         and if @is_playing(viewer) {
           @overheard.scraps_of(viewer) == other.overheard.scraps_of(viewer)
         }
-      :voting(ballot) => other.phase is :voting(twin)
+      :voting(ballot) => other.step is :voting(twin)
         and ballot.lines == twin.lines
         and if @is_playing(viewer) { ballot.entries.get(viewer) == twin.entries.get(viewer) }
     }
@@ -79,7 +79,7 @@ spec fn Game.shares_own_lessons_with(self, other: Game, viewer: Text) -> Bool {
 }
 
 spec fn Game.undo_reply(self, name: Str) -> Text {
-  if @phase is not :teaching or not @is_playing(name) {
+  if @step is not :teaching or not @is_playing(name) {
     return "You can only take back a line while teaching."
   }
 
@@ -94,7 +94,7 @@ spec fn Game.keeps_command_private(self, before: Game, name: Str) -> Bool {
   identical(self, Game {
     ..before,
     seats: @seats,
-    phase: @phase,
+    step: @step,
     parrot: @parrot,
     inherited: @inherited,
     messages: @messages,
@@ -130,7 +130,7 @@ spec fn Game.done_notices(self, name: Str) -> [Message] {
 
 // While players are teaching, even the word list is a secret.
 fn Game.shows_words_of(self, other: Game) -> Bool {
-  @phase is :teaching or @parrot.vocabulary() == other.parrot.vocabulary()
+  @step is :teaching or @parrot.vocabulary() == other.parrot.vocabulary()
 }
 
 // Whatever another player types in each game, the viewer can only tell whether they're done.
@@ -160,7 +160,7 @@ pub fn own_lessons_keep_secrets(
   typed: Text,
 ) -> ProofOnly<Bool> {
   proved require a.looks_like(b, viewer) and a.messages == b.messages
-  proved require a.phase is :teaching and a.is_playing(viewer)
+  proved require a.step is :teaching and a.is_playing(viewer)
   claim result
 
   if not a.shows_words_of(b) { return proof_only(true) }
@@ -182,7 +182,7 @@ pub fn own_entries_keep_secrets(
   typed: Text,
 ) -> ProofOnly<Bool> {
   proved require a.looks_like(b, viewer) and a.messages == b.messages
-  proved require a.phase is :writing(_) and a.is_playing(viewer)
+  proved require a.step is :writing(_) and a.is_playing(viewer)
   claim result
 
   if not a.shows_words_of(b) { return proof_only(true) }
@@ -204,7 +204,7 @@ pub fn own_votes_keep_secrets(
   typed: Text,
 ) -> ProofOnly<Bool> {
   proved require a.looks_like(b, viewer) and a.messages == b.messages
-  proved require a.phase is :voting(_) and a.is_playing(viewer)
+  proved require a.step is :voting(_) and a.is_playing(viewer)
   claim result
 
   if not a.shows_words_of(b) { return proof_only(true) }

@@ -11,10 +11,10 @@ spec fn Game.is_playing(self, name: Str) -> Bool {
   any seat in @seats { seat.name == name and seat.is_here and seat.role is :player }
 }
 
-spec fn Game.is_contest_on(self) -> Bool { @phase is :writing(_) | :voting(_) }
+spec fn Game.is_contest_on(self) -> Bool { @step is :writing(_) | :voting(_) }
 
 spec fn Game.entry_of(self, name: Str) -> Line? {
-  match @phase {
+  match @step {
     :writing(entries) => entries.by_author.get(name)
     :voting(ballot) => ballot.entries.get(name)
     :lobby | :teaching | :between_scenes => none
@@ -22,7 +22,7 @@ spec fn Game.entry_of(self, name: Str) -> Line? {
 }
 
 spec fn Game.vote_of(self, name: Str) -> Line? {
-  if @phase is :voting(ballot) { ballot.votes.get(name) } else { none }
+  if @step is :voting(ballot) { ballot.votes.get(name) } else { none }
 }
 
 // Until the scene ends, the same people are playing, with the same entries and votes.
@@ -48,15 +48,15 @@ spec fn Game.keeps_handed_in(self, before: Game) -> Bool {
 // A teaching begins with none of its own lessons, and nothing else moves where they start.
 spec fn Game.keeps_scene_start_of(self, before: Game) -> Bool {
   is_new_scene =
-    @phase is :teaching and (before.phase is not :teaching or @steps_left() < before.steps_left())
-  @phase is :lobby
+    @step is :teaching and (before.step is not :teaching or @steps_left() < before.steps_left())
+  @step is :lobby
     or @first_lesson == if is_new_scene { @parrot.lessons.size } else { before.first_lesson }
 }
 
 // What has been overheard only changes as a teaching ends, and isn't forgotten until the game ends.
 spec fn Game.keeps_scraps_of(self, before: Game) -> Bool {
-  if @phase is :lobby { return true }
-  if before.phase is :teaching and @steps_left() < before.steps_left() {
+  if @step is :lobby { return true }
+  if before.step is :teaching and @steps_left() < before.steps_left() {
     (every pair in before.overheard.spent { @overheard.spent.has(pair) })
       and if @is_contest_on() { @has_dealt_after(before.overheard) }
   } else {
@@ -78,7 +78,7 @@ spec fn Game.has_dealt_after(self, before: Overheard) -> Bool {
 
 // A seat's score, and the points that it would get if the vote ended now.
 spec fn Game.earnings(self, seat: Seat) -> Int {
-  seat.score + if @phase is :voting(ballot) { ballot.points(seat.name) } else { 0 }
+  seat.score + if @step is :voting(ballot) { ballot.points(seat.name) } else { 0 }
 }
 
 spec fn Game.keeps_earnings_of(self, before: Game) -> Bool {
@@ -94,7 +94,7 @@ spec fn Game.has_no_watchers(self) -> Bool {
 }
 
 spec fn Game.keeps_watchers_of(self, before: Game) -> Bool {
-  if @phase is :writing(_) | :voting(_) {
+  if @step is :writing(_) | :voting(_) {
     @seats.size == before.seats.size
       and every at, seat in @seats { seat.role == before.seats[at].role }
   }
@@ -114,7 +114,7 @@ spec fn is_put(after: Map<Text, Line>, before: Map<Text, Line>, name: Str, line:
 
 // The lines of this game's ballots, including any that's still open.
 spec fn Game.staged(self) -> [Line] {
-  @parrot.performed + if @phase is :voting(ballot) { ballot.lines } else { [] }
+  @parrot.performed + if @step is :voting(ballot) { ballot.lines } else { [] }
 }
 
 spec fn Game.awaits_someone(self) -> Bool {
@@ -129,7 +129,7 @@ spec fn Game.awaits_someone_but(self, name: Str) -> Bool {
 
 // A game that's under way is waiting for someone who's there, and not for ever.
 spec fn Game.is_settled(self) -> Bool {
-  if @phase is :lobby { @timer is none } else { @awaits_someone() and @timer is not none }
+  if @step is :lobby { @timer is none } else { @awaits_someone() and @timer is not none }
 }
 
 spec fn Game.deadline(self) -> MonotonicTime? {
@@ -144,7 +144,7 @@ spec fn Game.stays_at(self, before: Game) -> Bool {
 // The game is over, or it's at a later step, which has its full time.
 spec fn Game.moves_on_from(self, before: Game, now: MonotonicTime) -> Bool {
   @steps_left() < before.steps_left()
-    and (@phase is :lobby or @deadline() == now + @settings.phase_time)
+    and (@step is :lobby or @deadline() == now + @settings.step_time)
 }
 
 spec fn finished(seats: [Seat], name: Str) -> [Seat] {
@@ -162,7 +162,7 @@ spec fn resumed(seats: [Seat], name: Str) -> [Seat] {
 }
 
 spec fn Game.can_take_back(self, name: Str) -> Bool {
-  @phase is :teaching and @is_playing(name) and @taught_by(name) > 0
+  @step is :teaching and @is_playing(name) and @taught_by(name) > 0
 }
 
 // The player's latest lesson of this scene is gone, and the rest are in the same order.

@@ -10,7 +10,7 @@ fn Theater.seat_ten(edit self, edit tx: Tx, table_name: Str) -> List<Guest> {
 }
 
 fn empty_theater() -> Theater {
-  Theater { settings: Settings { scene_count: 9, phase_time: 60s, scrap_count: 3 } }
+  Theater { settings: Settings { scene_count: 9, step_time: 60s, scrap_count: 3 } }
 }
 
 test "a game is never a flood, however fast it's played" {
