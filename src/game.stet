@@ -9,7 +9,7 @@ import ./parrot { Lesson, Parrot }
 import ./scenes { Scene }
 import ./scraps { Overheard, Scrap, ScrapCount }
 import ./screens { Standing, lessons_per_scene }
-import ./words { Line, parse_line, show_line }
+import ./words { Line, parse_line }
 
 const min_players = 2
 pub const max_players = 10
@@ -174,7 +174,7 @@ pub fn Game.join(edit self, typed_name: Str) -> Text fails SeatRefusal {
   at = held_at else @add_seat(typed_name)
   if @seats[at].is_here { fail SeatRefusal.name_taken }
   name = @seats[at].name
-  @announce("{name} sits down.")
+  @announce(screens.arrival_notice(name))
   @seats[at].is_here = true
   if @step is :teaching { @inherited[name] = @lesson_count(name) }
   if @step is :writing(_) | :voting(_) {
@@ -182,7 +182,7 @@ pub fn Game.join(edit self, typed_name: Str) -> Text fails SeatRefusal {
   }
 
   @tell(name, "\n{screens.help(@settings.scrap_count)}\n")
-  @tell(name, "Welcome, {name}! At the table: {@present().join(", ")}.")
+  @tell(name, screens.welcome(name, @present()))
   if @step is not :lobby { @tell(name, @scene_heading()) }
   @prompt(name)
   name
@@ -208,7 +208,7 @@ pub fn Game.leave(edit self, name: Str, now: MonotonicTime) {
 
   @seat(name).is_here = false
   if @step is :lobby { @free_empty_seats() }
-  @announce("{name} has left.")
+  @announce(screens.departure_notice(name))
   @advance(now)
 }
 
@@ -335,7 +335,7 @@ fn Game.respond(edit self, name: Str, command: Command) {
     :undo => @take_back(name)
     :words => @show_words(name)
     :help => @tell(name, screens.help(@settings.scrap_count))
-    :unknown => @tell(name, "There's no such command. /help lists them.")
+    :unknown => @tell(name, screens.unknown_command)
   }
 }
 
@@ -365,9 +365,9 @@ pub fn Game.tick(edit self, now: MonotonicTime) {
   edit timer = @timer else panic("only a timer can be due")
   if now < timer.deadline {
     timer.needs_warning = false
-    @tell_each(@awaited(), "Hurry! {warning_time.seconds()} seconds left.")
+    @tell_each(@awaited(), screens.hurry(warning_time))
   } else {
-    @announce("Time's up!")
+    @announce(screens.time_is_up)
     @end_step()
     @advance(now)
   }
@@ -389,24 +389,20 @@ fn Game.start(edit self, name: Str) {
     identical(self, Game { ..old self, messages: @messages })
   }
 
-  if @step is not :lobby { return @tell(name, "A game is already under way.") }
-  if @present().size < min_players {
-    return @tell(name, "A game needs at least {min_players} players.")
-  }
+  if @step is not :lobby { return @tell(name, screens.already_started) }
+  if @present().size < min_players { return @tell(name, screens.too_few_to_start(min_players)) }
 
   @program = @rng.sample(scenes.all, @settings.scene_count)
   @scene_number = 0
   for edit seat in @seats { seat.score = 0 }
   prove @names() == (old self).names()
-  @announce("{name} raises the curtain! Each step has a limit of {@settings.step_time}.")
+  @announce(screens.start_notice(name, @settings.step_time))
   @open_scene()
 }
 
 // Watching the list grow would show what the others are typing.
 fn Game.show_words(edit self, name: Str) {
-  if @step is :teaching {
-    return @tell(name, "The parrot keeps its words to itself until teaching ends.")
-  }
+  if @step is :teaching { return @tell(name, screens.words_are_hidden) }
 
   @tell(name, screens.materials(@parrot.vocabulary(), @scraps_shown_to(name)))
 }
@@ -479,11 +475,11 @@ fn Game.take_back(edit self, name: Str) {
   claim @keeps_command_private(old self, name)
 
   if @step is not :teaching or not @seat(name).is_playing() {
-    return @tell(name, "You can only take back a line while teaching.")
+    return @tell(name, screens.undo_only_while_teaching)
   }
 
   at = @parrot.lessons[@first_lesson..].find_last_where(lesson => lesson.teacher == name)
-    else return @tell(name, "You have no line to take back.")
+    else return @tell(name, screens.no_line_to_take_back)
   lesson = @parrot.edit_value(parrot => parrot.forget(@first_lesson + at))
   prove @lacks_latest_line_of(old self, name)
   prove every other: Text {
@@ -699,7 +695,7 @@ fn Game.open_scene(edit self) {
   claim if (old self).present().size >= 2 { @step is :teaching and @names() == (old self).names() }
 
   if @present().size < min_players {
-    @announce("There are too few players to go on.")
+    @announce(screens.too_few_to_go_on)
     return @end_game()
   }
 
@@ -714,9 +710,7 @@ fn Game.open_writing(edit self) {
   proved require @step is :teaching
   claim if @is_contest_on() { @has_dealt_after(old @overheard) }
 
-  if @parrot.lessons.size == @first_lesson {
-    return @close_scene("Nobody fed the parrot, so it sulks.")
-  }
+  if @parrot.lessons.size == @first_lesson { return @close_scene(screens.nobody_taught) }
 
   lessons = @parrot.lessons
   listeners = @present()
@@ -729,12 +723,10 @@ fn Game.open_writing(edit self) {
 fn Game.open_vote(edit self, entries: Entries) {
   proved require entries.suit(@parrot)
 
-  if entries.by_author.is_empty() {
-    return @close_scene("Nobody wrote a line, so there's no vote.")
-  }
+  if entries.by_author.is_empty() { return @close_scene(screens.nobody_wrote) }
 
   ballot = Ballot.draw_up(@parrot, @parrot.lessons[@first_lesson..], entries, edit @rng)
-    else return @close_scene("The parrot can think of nothing new to say, so there's no vote.")
+    else return @close_scene(screens.parrot_is_speechless)
   @begin(:voting(ballot))
 }
 
@@ -817,10 +809,9 @@ fn Game.prompt(edit self, name: Str) {
 
 fn Game.status(self, name: Str) -> Text? {
   match @seat(name).role {
-    :watcher_in_new_seat => "You're only watching this scene, since it began without you."
-    :watcher_in_held_seat =>
-      "You're only watching until this scene ends. Anything you handed in still counts."
-    :player if @seat(name).is_done => "You're done. Waiting for {@awaited().join(", ")}."
+    :watcher_in_new_seat => screens.watching_in_new_seat
+    :watcher_in_held_seat => screens.watching_in_held_seat
+    :player if @seat(name).is_done => screens.waiting_for_others(@awaited())
     :player => none
   }
 }
@@ -828,13 +819,13 @@ fn Game.status(self, name: Str) -> Text? {
 fn Game.request(self, name: Str) -> Text {
   is_watching = not @seat(name).is_playing()
   match @step {
-    :lobby => "When everyone is here, type /start."
+    :lobby => screens.lobby_prompt
     :teaching => screens.teaching_prompt(@scene(), @lessons_left(name), @settings.scrap_count)
     :writing(_) if is_watching => screens.watching_the_writing(@parrot.vocabulary())
     :writing(_) => screens.writing_prompt(@parrot.vocabulary(), @scraps_shown_to(name))
     :voting(ballot) if is_watching => screens.watching_the_vote(ballot.lines)
     :voting(ballot) => screens.voting_prompt(ballot.lines, ballot.entries.get(name))
-    :between_scenes => "Press Enter when you're ready for the next scene."
+    :between_scenes => screens.next_scene_prompt
   }
 }
 

@@ -1,4 +1,5 @@
 import ./commands { parse_command }
+import ./words { show_line }
 
 fn table_of(
   names: [Str],

@@ -1,6 +1,8 @@
-// The game's longer messages.
+// The wording of all that a player is told, in the order that they meet it. Only the scenes' titles
+// and cues are elsewhere, in scenes.stet. The game and the connection choose what to say, and when.
 import unicode
 import ./ballot { Ballot, points_for_fooling, points_for_spotting }
+import ./names { max_name_length }
 import ./parrot { Lesson, Objection, Parrot, max_line_words, min_lesson_words, min_line_words }
 import ./scenes { Scene }
 import ./scraps { Overheard, Scrap, ScrapCount }
@@ -8,6 +10,36 @@ import ./words { Line, show_line }
 
 pub const lessons_per_scene = 3
 const screen_width = 78
+
+// ## The connection
+// These are sent just as they are, so each has its own newline.
+
+pub const banner: Text = "WHO TAUGHT THE PARROT\n"
+pub const name_question: Text = "What's your name?\n"
+
+pub const table_question: Text =
+  "Which table? Make up a word, or type the one your friends chose.\n"
+
+pub const how_to_name: Text =
+  "Please type one word of up to {max_name_length} letters and digits, starting with a letter.\n"
+
+pub const name_taken: Text = "Someone at that table already has that name.\n"
+
+pub fn table_full(seat_count: Int) -> Text { "All {seat_count} seats at that table are taken.\n" }
+
+pub const line_too_long: Text = "That line is too long.\n"
+
+pub const line_garbled: Text =
+  "That line was garbled, perhaps by an arrow key. Please type it again.\n"
+
+pub const goodbye: Text = "Goodbye!\n"
+pub const goodbye_when_full: Text = "The theater is full. Please try again later.\n"
+pub const goodbye_when_closing: Text = "The theater is closing. Goodbye!\n"
+pub const goodbye_when_silent: Text = "Nobody there? Goodbye!\n"
+pub const goodbye_when_too_long: Text = "That line is too long. Goodbye!\n"
+
+// ## At the table
+// From here on, a player's outbox adds the newline.
 
 pub fn help(scrap_count: ScrapCount) -> Text {
   """
@@ -34,6 +66,50 @@ fn scraps_help(scrap_count: ScrapCount) -> Text {
     """
 }
 
+pub fn welcome(name: Str, present: [Text]) -> Text {
+  "Welcome, {name}! At the table: {present.join(", ")}."
+}
+
+pub fn arrival_notice(name: Str) -> Text { "{name} sits down." }
+
+pub fn departure_notice(name: Str) -> Text { "{name} has left." }
+
+pub const watching_in_new_seat: Text =
+  "You're only watching this scene, since it began without you."
+
+pub const watching_in_held_seat: Text =
+  "You're only watching until this scene ends. Anything you handed in still counts."
+
+pub const unknown_command: Text = "There's no such command. /help lists them."
+pub const too_far_behind: Text = "You fell too far behind. Please connect again."
+
+// ## The lobby
+
+pub const lobby_prompt: Text = "When everyone is here, type /start."
+pub const already_started: Text = "A game is already under way."
+
+pub fn too_few_to_start(min_players: Int) -> Text { "A game needs at least {min_players} players." }
+
+pub fn start_notice(name: Str, step_time: Duration) -> Text {
+  "{name} raises the curtain! Each step has a limit of {step_time}."
+}
+
+// ## In any step
+
+pub fn done_notice(name: Str, waiting: [Text]) -> Text {
+  "{name} is done. Waiting for {waiting.join(", ")}."
+}
+
+pub fn waiting_for_others(waiting: [Text]) -> Text {
+  "You're done. Waiting for {waiting.join(", ")}."
+}
+
+pub fn hurry(time_left: Duration) -> Text { "Hurry! {time_left.seconds()} seconds left." }
+
+pub const time_is_up: Text = "Time's up!"
+
+// ## The teaching
+
 pub fn scene_heading(scene: Scene, number: Int, count: Int) -> Text {
   "\n=== SCENE {number} OF {count}: {scene.title} ==="
 }
@@ -52,11 +128,23 @@ pub fn lesson_accepted(line: Line, lines_left: Int) -> Text {
 }
 
 pub const enough_lessons: Text = "The parrot has had enough from you for this scene."
+pub const words_are_hidden: Text = "The parrot keeps its words to itself until teaching ends."
 
 pub fn line_forgotten(line: Line) -> Text { "The parrot forgets \"{show_line(line)}\"." }
 
 pub const inherited_line_forgotten: Text =
   "The parrot forgets a line that was taught before you sat down."
+
+pub const no_line_to_take_back: Text = "You have no line to take back."
+pub const undo_only_while_teaching: Text = "You can only take back a line while teaching."
+
+pub fn resumed_notice(name: Str, waiting: [Text]) -> Text {
+  "{name} is teaching again. Waiting for {waiting.join(", ")}."
+}
+
+pub const nobody_taught: Text = "Nobody fed the parrot, so it sulks."
+
+// ## The writing
 
 pub fn writing_prompt(known: [Text], scraps: [Scrap]) -> Text {
   """
@@ -96,14 +184,6 @@ fn vocabulary(known: [Text]) -> Text {
   "The parrot knows these words:\n{rows.join("\n")}"
 }
 
-pub fn done_notice(name: Str, waiting: [Text]) -> Text {
-  "{name} is done. Waiting for {waiting.join(", ")}."
-}
-
-pub fn resumed_notice(name: Str, waiting: [Text]) -> Text {
-  "{name} is teaching again. Waiting for {waiting.join(", ")}."
-}
-
 pub fn objection(reason: Objection) -> Text {
   match reason {
     :wrong_length(min_words) =>
@@ -120,15 +200,12 @@ pub fn entry_accepted(line: Line) -> Text {
   "Your entry is \"{show_line(line)}\". Type another to change it."
 }
 
-pub fn how_to_vote(line_count: Size) -> Text {
-  "Type the number of a line, from 1 to {line_count}."
-}
+pub const nobody_wrote: Text = "Nobody wrote a line, so there's no vote."
 
-pub fn vote_accepted(number: Int) -> Text {
-  "You voted for {number}. Type another number to change it."
-}
+pub const parrot_is_speechless: Text =
+  "The parrot can think of nothing new to say, so there's no vote."
 
-pub const own_vote_refused: Text = "Nice try, but you can't vote for your own entry."
+// ## The vote
 
 const vote_heading = "VOTE: Some of these really are the parrot's."
 
@@ -151,6 +228,18 @@ fn ballot_rows(lines: [Line], own_entry: Line?) -> Text {
 }
 
 fn numbered(at: Int, line: Line) -> Text { "{"{at + 1}".pad_start(3)}. {show_line(line)}" }
+
+pub fn how_to_vote(line_count: Size) -> Text {
+  "Type the number of a line, from 1 to {line_count}."
+}
+
+pub fn vote_accepted(number: Int) -> Text {
+  "You voted for {number}. Type another number to change it."
+}
+
+pub const own_vote_refused: Text = "Nice try, but you can't vote for your own entry."
+
+// ## The reveal
 
 // The impostors are unmasked first, and the parrot's lines are saved for last.
 pub fn the_reveal(ballot: Ballot, parrot: Parrot, overheard: Overheard) -> Text {
@@ -204,11 +293,16 @@ fn credit(words: Line, lesson: Lesson) -> Text {
   "\"{show_line(words)}\" <- {lesson.teacher}: {show_line(lesson.line)}"
 }
 
+// ## After a scene
+
 pub data Standing { name: Text, score: Int }
 
 pub fn scores(standings: [Standing]) -> Text {
   "\nSCORES: {standings.map(each => "{each.name} {each.score}").join(", ")}"
 }
+
+pub const next_scene_prompt: Text = "Press Enter when you're ready for the next scene."
+pub const too_few_to_go_on: Text = "There are too few players to go on."
 
 pub fn curtain_call(standings: [Standing]) -> Text {
   winners = standings

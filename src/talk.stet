@@ -7,11 +7,11 @@ import unicode
 import server/listener { Connection }
 import ./commands { parse_command }
 import ./game { max_players }
-import ./names { max_name_length, name_key, parse_name }
+import ./names { name_key, parse_name }
+import ./screens
 import ./theater { Guest, Shared }
 
 const max_line_size = 256
-const farewell = "Goodbye!\n"
 
 // In a flood, each seat gets one notice out in this time. A notice is under 1 KB, so nine seats
 // together send less than half of what a player can read at 1 Mbit/s.
@@ -45,8 +45,8 @@ pub fn handle_connection(edit connection: Connection) {
 }
 
 fn converse(edit connection: Connection) {
-  connection.send("WHO TAUGHT THE PARROT\n")
-  var presence = take_seat(edit connection) else return connection.send(farewell)
+  connection.send(screens.banner)
+  var presence = take_seat(edit connection) else return connection.send(screens.goodbye)
   guest = presence.guest
   connection.idle_timeout = forever  // Friends can be late.
   loop {
@@ -55,7 +55,7 @@ fn converse(edit connection: Connection) {
     if outbox.is_last { return }
 
     typed = next_line(edit connection, guest) else continue
-    if is_quit(typed) { return connection.send(farewell) }
+    if is_quit(typed) { return connection.send(screens.goodbye) }
     command = parse_command(typed)
     traffic = shared_state.change(Shared, (theater, tx) => theater.act(edit tx, guest, command))
     if traffic is :flood { presence.slow_down(edit connection) }
@@ -91,16 +91,15 @@ fn watch_for_outages(socket: net.Conn) {
 // This and `ask_name` return none if the player quits.
 fn take_seat(edit connection: Connection) -> Presence? {
   loop {
-    name = try ask_name(edit connection, "What's your name?")
-    question = "Which table? Make up a word, or type the one your friends chose."
-    table_name = name_key(try ask_name(edit connection, question))
+    name = try ask_name(edit connection, screens.name_question)
+    table_name = name_key(try ask_name(edit connection, screens.table_question))
     (guest, traffic) = shared_state.change(
       Shared,
       (theater, tx) => theater.join(edit tx, table_name, name),
     ) catch refusal {
       connection.send(match refusal {
-        :name_taken => "Someone at that table already has that name.\n"
-        :table_full => "All {max_players} seats at that table are taken.\n"
+        :name_taken => screens.name_taken
+        :table_full => screens.table_full(max_players)
       })
 
       continue
@@ -113,15 +112,13 @@ fn take_seat(edit connection: Connection) -> Presence? {
 }
 
 fn ask_name(edit connection: Connection, question: Str) -> Text? {
-  connection.send("{question}\n")
+  connection.send(question)
   loop {
     connection.mark_idle()
     typed = connection.read_line(max_line_size).utf8_lossy()
     if is_quit(typed) { return none }
     if parse_name(typed) is some(name) { return name }
-    connection.send(
-      "Please type one word of up to {max_name_length} letters and digits, starting with a letter.\n"
-    )
+    connection.send(screens.how_to_name)
   }
 }
 
@@ -135,7 +132,7 @@ fn next_line(edit connection: Connection, guest: Guest) -> Text? {
     () => shared_state.read(Shared, theater => theater.has_output(guest)),
   ) catch :too_long {
     connection.skip_line()
-    connection.send("That line is too long.\n")
+    connection.send(screens.line_too_long)
     return none
   }
 
@@ -146,17 +143,17 @@ fn next_line(edit connection: Connection, guest: Guest) -> Text? {
     return unicode.trim(text)
   }
 
-  connection.send("That line was garbled, perhaps by an arrow key. Please type it again.\n")
+  connection.send(screens.line_garbled)
   none
 }
 
 // The listener calls this whenever a connection ends, unless handle_connection returned normally.
 pub fn send_goodbye(socket: net.Conn, reason: listener.EndReason) {
   match reason {
-    :full => _ = Net.write(socket, "The theater is full. Please try again later.\n")
-    :draining => _ = Net.write(socket, "The theater is closing. Goodbye!\n")
-    :idle => _ = Net.write(socket, "Nobody there? Goodbye!\n")
-    :too_long => _ = Net.write(socket, "That line is too long. Goodbye!\n")
+    :full => _ = Net.write(socket, screens.goodbye_when_full)
+    :draining => _ = Net.write(socket, screens.goodbye_when_closing)
+    :idle => _ = Net.write(socket, screens.goodbye_when_silent)
+    :too_long => _ = Net.write(socket, screens.goodbye_when_too_long)
     :stopped(_) | :closed | :aborted => {}
   }
 }

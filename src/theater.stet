@@ -5,6 +5,7 @@ import shared_state { SharedState, Table, Tx, Visitor }
 import tasks
 import ./commands { Command }
 import ./game { Game, Message, SeatRefusal, Settings }
+import ./screens
 
 const max_outbox_size = 256 << 10  // A player who falls further behind than this is disconnected.
 const output_added = tasks.Notify.new()
@@ -138,7 +139,7 @@ fn Theater.deliver(edit self, edit tx: Tx, table_name: Str) -> List<Message> {
 fn Outbox.add_line(edit self, line: Str) {
   if @is_last { return }
   @is_last = @text.size + line.size > max_outbox_size
-  @text.add(if @is_last { "You fell too far behind. Please connect again." } else { line })
+  @text.add(if @is_last { screens.too_far_behind } else { line })
   @text.push('\n')
 }
 
