@@ -1,5 +1,5 @@
 // The game at one table. It uses no ports, and what it has to say waits in `take_messages`.
-part secrets, terms
+part game/clock, game/seats, game/secrets, game/terms
 
 import random { Rng }
 import ./ballot { Ballot, Entries }
@@ -12,30 +12,13 @@ import ./screens { Standing, lessons_per_scene }
 import ./words { Line, parse_line }
 
 const min_players = 2
-pub const max_players = 10
-const warning_time = 20s
 
 pub type SceneCount = Int where 1 <= it <= 9
 pub data Settings { scene_count: SceneCount, step_time: Duration, scrap_count: ScrapCount }
 
 pub data Message { to: Text, text: Text }
-pub type SeatRefusal = name_taken | table_full
-
-// Whoever sits down during the writing or the vote only watches until that scene ends. Nothing
-// shows who is behind a name, so that goes for a held seat as well as a new one.
-type Role = player | watcher_in_new_seat | watcher_in_held_seat
-
-data Seat {
-  name: Text,
-  score: Int = 0,
-  is_here: Bool = false,
-  role: Role = :player,
-  is_done: Bool = false,  // The step needn't wait for this player.
-}
 
 type Step = lobby | teaching | writing(Entries) | voting(Ballot) | between_scenes
-
-data Timer { deadline: MonotonicTime, needs_warning: Bool }
 
 pub type Game {
   settings: Settings,
@@ -117,8 +100,6 @@ pub fn Game.new(settings: Settings, seed: i128) -> Game {
   Game { settings, rng: random.new(seed) }
 }
 
-pub fn Game.is_deserted(self) -> Bool { @present().is_empty() }
-
 // The most steps that this game can still take, counting the one that it's in.
 pub fn Game.steps_left(self) -> Int {
   later_scenes = max(@program.size - @scene_number, 0)
@@ -132,89 +113,6 @@ pub fn Game.steps_left(self) -> Int {
 }
 
 pub fn Game.take_messages(edit self) -> List<Message> { replace(edit @messages, []) }
-
-// Seats a player, and returns the name that the table knows them by. One who left during this game
-// gets their seat back, with its score. Its entry and its vote stand.
-pub fn Game.join(edit self, typed_name: Str) -> Text fails SeatRefusal {
-  claim @stays_at(old self)
-  claim identical(@step, old @step) and @seats.size >= old @seats.size
-  claim every at, seat in @seats {
-    if (old @seats).get(at) is some(was) {
-      if succeeds and result == was.name {
-        role = if @is_contest_on() { Role.watcher_in_held_seat } else { Role.player }
-        seat == Seat { ..was, is_here: true, role }
-      } else {
-        seat == was
-      }
-    } else {
-      seat.score == 0 and seat.role == if @is_contest_on() { :watcher_in_new_seat } else { :player }
-    }
-  }
-
-  claim if succeeds {
-    any seat in @seats { seat.name == result and seat.is_here }
-  }
-
-  // Nobody gets a seat that has another name on it, or that someone is sitting in.
-  claim if succeeds {
-    name_key(result) == name_key(typed_name)
-      and every was in old @seats { not (was.name == result and was.is_here) }
-  }
-
-  // A held seat can be had back, even at a full table, and a newcomer can have a free one.
-  claim succeeds
-    == if (old self).seat_named(typed_name) is some(held) {
-      not held.is_here
-    } else {
-      old @seats.size < 10
-    }
-
-  key = name_key(typed_name)
-  held_at = @seats.find_where(seat => name_key(seat.name) == key)
-  at = held_at else @add_seat(typed_name)
-  if @seats[at].is_here { fail SeatRefusal.name_taken }
-  name = @seats[at].name
-  @announce(screens.arrival_notice(name))
-  @seats[at].is_here = true
-  if @step is :teaching { @inherited[name] = @lesson_count(name) }
-  if @step is :writing(_) | :voting(_) {
-    @seats[at].role = if held_at is none { :watcher_in_new_seat } else { :watcher_in_held_seat }
-  }
-
-  @tell(name, "\n{screens.help(@settings.scrap_count)}\n")
-  @tell(name, screens.welcome(name, @present()))
-  if @step is not :lobby { @tell(name, @scene_heading()) }
-  @prompt(name)
-  name
-}
-
-fn Game.add_seat(edit self, name: Str) -> Size fails SeatRefusal {
-  proved require every seat in @seats { seat.name != name }
-
-  if @seats.size >= max_players { fail SeatRefusal.table_full }
-  @seats.push(Seat { name })
-  @seats.size - 1
-}
-
-pub fn Game.leave(edit self, name: Str, now: MonotonicTime) {
-  claim if @is_contest_on() { not @is_playing(name) }
-  claim if (old self).is_settled() and old @step is not :lobby {
-    if (old self).awaits_someone_but(name) {
-      @stays_at(old self)
-    } else {
-      @moves_on_from(old self, now)
-    }
-  }
-
-  @seat(name).is_here = false
-  if @step is :lobby { @free_empty_seats() }
-  @announce(screens.departure_notice(name))
-  @advance(now)
-}
-
-fn Game.free_empty_seats(edit self) { @seats.retain(seat => seat.is_here) }
-
-fn Game.present(self) -> List<Text> { @seats.filter(seat => seat.is_here).map(seat => seat.name) }
 
 pub fn Game.act(edit self, name: Str, command: Command, now: MonotonicTime) {
   // A lesson is a line that its teacher typed while teaching, in this game, and hasn't taken back.
@@ -344,33 +242,6 @@ fn Game.after_response(self, name: Str, command: Command) -> Game {
   var game = copy self
   game.respond(name, command)
   game
-}
-
-// Returns whether `tick` has anything to do.
-pub fn Game.is_due(self, now: MonotonicTime) -> Bool {
-  claim if @deadline() is some(deadline) and now >= deadline { result }
-  claim if result { @deadline() is some(deadline) and now >= deadline - 20s }
-
-  timer = @timer else return false
-  now >= if timer.needs_warning { timer.deadline - warning_time } else { timer.deadline }
-}
-
-// Hurries the players who are still thinking, or goes on without them.
-pub fn Game.tick(edit self, now: MonotonicTime) {
-  claim if (old self).is_settled() and (old self).deadline() is some(deadline) {
-    if now < deadline { @stays_at(old self) } else { @moves_on_from(old self, now) }
-  }
-
-  if not @is_due(now) { return }
-  edit timer = @timer else panic("only a timer can be due")
-  if now < timer.deadline {
-    timer.needs_warning = false
-    @tell_each(@awaited(), screens.hurry(warning_time))
-  } else {
-    @announce(screens.time_is_up)
-    @end_step()
-    @advance(now)
-  }
 }
 
 fn Game.start(edit self, name: Str) {
@@ -586,39 +457,6 @@ fn Game.pass(edit self, name: Str) {
   if @step is not :lobby and @seat(name).is_awaited() { @finish(name) } else { @prompt(name) }
 }
 
-fn Game.finish(edit self, name: Str) {
-  claim @seats == finished(old @seats, name)
-  claim @messages == old @messages + if @seats != old @seats { @done_notices(name) } else { [] }
-  claim identical(self, Game { ..old self, seats: @seats, messages: @messages })
-  claim @keeps_command_private(old self, name)
-
-  if not @seat(name).is_awaited() { return }
-  @seat(name).is_done = true
-  waiting = @awaited()
-  if not waiting.is_empty() { @announce(screens.done_notice(name, waiting)) }
-}
-
-fn Game.resume(edit self, name: Str) {
-  proved require @is_playing(name)
-  claim @seats == resumed(old @seats, name)
-  claim @messages == old @messages + if @seats != old @seats { @done_notices(name) } else { [] }
-  claim identical(self, Game { ..old self, seats: @seats, messages: @messages })
-
-  if not @seat(name).is_done { return }
-  @seat(name).is_done = false
-  @announce(screens.resumed_notice(name, @awaited()))
-}
-
-fn Seat.is_playing(self) -> Bool { @is_here and @role is :player }
-
-fn Seat.is_awaited(self) -> Bool { @is_playing() and not @is_done }
-
-fn Game.awaited(self) -> List<Text> {
-  claim result.is_empty() == not @awaits_someone()
-
-  @seats.filter(seat => seat.is_awaited()).map(seat => seat.name)
-}
-
 // Ends each step that has nobody left to wait for, and starts the clock on a new one.
 fn Game.advance(edit self, now: MonotonicTime) {
   claim @keeps_earnings_of(old self) and @keeps_watchers_of(old self)
@@ -656,10 +494,7 @@ fn Game.advance(edit self, now: MonotonicTime) {
     @end_step()
   }
 
-  if @step is not :lobby and @timer is none {
-    time = @settings.step_time
-    @timer = Timer { deadline: now + time, needs_warning: time > warning_time }
-  }
+  if @step is not :lobby and @timer is none { @timer = Timer(now, @settings.step_time) }
 }
 
 fn Game.end_step(edit self) {
@@ -834,10 +669,6 @@ fn Game.scene_heading(self) -> Text {
 }
 
 fn Game.scene(self) -> read Scene { @program[@scene_number - 1] }
-
-fn Game.seat(self, name: Str) -> edit Seat {
-  @seats.first_where(seat => seat.name == name) else panic("only a seated player can act")
-}
 
 fn Game.tell(edit self, name: Str, text: Str) { @messages.push(Message { to: name, text }) }
 
