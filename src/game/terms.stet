@@ -36,15 +36,6 @@ spec fn Game.keeps_contest_of(self, before: Game) -> Bool {
   }
 }
 
-spec fn Game.keeps_handed_in(self, before: Game) -> Bool {
-  if before.is_contest_on() and @is_contest_on() {
-    every name: Text {
-      before.is_playing(name)
-        or (@entry_of(name) == before.entry_of(name) and @vote_of(name) == before.vote_of(name))
-    }
-  }
-}
-
 // A teaching begins with none of its own lessons, and nothing else moves where they start.
 spec fn Game.keeps_scene_start_of(self, before: Game) -> Bool {
   is_new_scene =
