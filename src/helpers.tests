@@ -1,3 +1,4 @@
+// What the tests of several modules share.
 import ./parrot { Parrot }
 import ./words { parse_line }
 
@@ -18,3 +19,11 @@ pub fn pirate_parrot() -> Parrot {
     ("Cy", "Who ate a terrible map?"),
   ])
 }
+
+// Unicode's first two planes have all its capitals and punctuation. The rest are mostly ideographs.
+pub fn every_character() -> List<Char> {
+  List.filled_by(0x2_0000, code => u32(code)).filter_map(code => Char.of(code))
+}
+
+// There's one for each seat. They're as long as a name can be, in bytes, so that notices are too.
+pub fn long_name(number: Int) -> Text { "{"𐐀".repeat(19)}{"𐐁𐐂𐐃𐐄𐐅𐐆𐐇𐐈𐐉𐐊".char_list()[number]}" }

@@ -4,6 +4,7 @@ import random
 import tasks
 import unicode
 import server/scenarios { checkpoint, close, send_sigterm, wait, write_bytes, write_bytes_until }
+import ./helpers { every_character, long_name }
 
 fn with_server(scenario: fn()) { with_options("", scenario) }
 
@@ -229,9 +230,6 @@ test "a player who falls too far behind is told so, and can connect again" with 
     expect send("again", "Bob\nglobe\n").contains("Welcome, Bob!")
   })
 }
-
-// These are as long as a name can be, in bytes, so that notices are too.
-fn long_name(number: Int) -> Text { "{"𐐀".repeat(19)}{"𐐁𐐂𐐃𐐄𐐅𐐆𐐇𐐈𐐉𐐊".char_list()[number]}" }
 
 // Flooders each sit down, type a routine 100 times, quit and come straight back, until `end`. Work
 // takes no time here, so they also stop after some thousands of lines.
@@ -459,9 +457,7 @@ fn in_other_cases(name: Str) -> List<Text> {
 
 // A second player is only refused if both their table and their name match the first's.
 test "case never tells two names or two tables apart, in any script" with scenarios {
-  letters = List
-    .filled_by(0x2_0000, code => u32(code))
-    .filter_map(code => Char.of(code))
+  letters = every_character()
     .filter(c => unicode.is_letter(c))
     .map(c => "{c}")
     .filter(letter => unicode.upper(letter) != unicode.lower(letter))

@@ -1,6 +1,8 @@
+import ./helpers { long_name }
+
 fn Theater.seat_ten(edit self, edit tx: Tx, table_name: Str) -> List<Guest> {
   List.filled_by(10, number => {
-    (guest, traffic) = @join(edit tx, table_name, "{"𐐀".repeat(19)}{number}") catch _ {
+    (guest, traffic) = @join(edit tx, table_name, long_name(number)) catch _ {
       panic("a seat was refused")
     }
 

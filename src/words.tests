@@ -1,3 +1,5 @@
+import ./helpers { every_character }
+
 fn tidy(typed: Str) -> Text { show_line(parse_line(typed)) }
 
 expect tidy("  Stop, THIEF!!  That's   my hat... ") == "stop thief that's my hat"
@@ -18,10 +20,7 @@ test "a line is shown as single-spaced words, which can be typed back" (typed: T
 }
 
 test "no capital, in any script, makes a word differ from its lower case" {
-  capitals = List
-    .filled_by(0x2_0000, code => u32(code))
-    .filter_map(code => Char.of(code))
-    .filter(c => unicode.is_letter(c) and unicode.lower_char(c) != c)
+  capitals = every_character().filter(c => unicode.is_letter(c) and unicode.lower_char(c) != c)
   expect capitals.size > 1000
   expect capitals.filter(c => tidy("{c}a") != tidy("{unicode.lower_char(c)}a")) == []
   expect capitals.filter(c => tidy(unicode.nfd("{c}a")) != tidy("{c}a")) == []
@@ -58,18 +57,14 @@ test "a word is the same word, whichever apostrophes it has" (parts: List<(Apost
 // Unicode has a second code for ´ and for `, among its Greek accents.
 test "a character is an apostrophe just if it's one of those, however it's encoded" {
   marks = Apostrophe.all.map(mark => Text(mark.text))
-  misjudged = List
-    .filled_by(0x1_0000, code => u32(code))
-    .filter_map(code => Char.of(code))
-    .filter(c => (tidy("a{c}b") == "a'b") != marks.has(unicode.nfc("{c}")))
+  misjudged =
+    every_character().filter(c => (tidy("a{c}b") == "a'b") != marks.has(unicode.nfc("{c}")))
   expect misjudged == []
 }
 
 // This asks Unicode, so it doesn't depend on our own list being complete.
 test "every other form of ' or of a curly apostrophe is an apostrophe" {
-  missed = List
-    .filled_by(0x2_0000, code => u32(code))
-    .filter_map(code => Char.of(code))
+  missed = every_character()
     .filter(c => ["'", "‘", "’", "ʼ"].has(unicode.nfkc("{c}")[..]) and tidy("a{c}b") != "a'b")
   expect missed == []
 }
@@ -77,10 +72,8 @@ test "every other form of ' or of a curly apostrophe is an apostrophe" {
 test "whatever character splits two words gives just the words that a space would" {
   (before, after) = each(("ΦΩΣ", "ΚΑΙ"), ("Α", "Σ"), ("İ'", "\u{338}e"), ("E\u{301}", "\u{345}Σ"))
   spaced = tidy("{before} {after}")
-  splitters = List
-    .filled_by(0x2_0000, code => u32(code))
-    .filter_map(code => Char.of(code))
-    .filter(c => unicode.is_printable(c) and parse_line("a{c}b").size == 2)
+  splitters =
+    every_character().filter(c => unicode.is_printable(c) and parse_line("a{c}b").size == 2)
   expect splitters.size > 5000
   expect splitters.filter(c => tidy("{before}{c}{after}") != spaced) == []
 }
