@@ -4,6 +4,7 @@
 import random { Rng }
 import ./commands { parse_command }
 import ./game { Game, Message, Settings }
+import ./helpers { ScrapReading, read_scraps, undotted }
 
 data Audience {
   scrap_count: Int,
@@ -50,14 +51,15 @@ fn Audience.watch(edit self, typed: Str, messages: [Message]) {
 
     if text.starts_with("Your entry is") { @entries[to] = typed }
     if text.starts_with("You voted for") { @votes[to] = typed.to_int() else panic("not a vote") }
-    if text.contains("knows these words:") { @check_word_list(text.cut_text(heading).0) }
+    ScrapReading { scraps, rest } = read_scraps(text)
+    if text.contains("knows these words:") { @check_word_list(rest) }
     if text.contains("knows these words:")
         and @is_writing_or_voting
         and @ballots.is_empty()
         and not @watchers.has(to) {
-      @read_scraps(to, text)
+      @check_scraps(to, scraps)
     } else {
-      expect not text.contains(heading) and not text.contains("...")
+      expect scraps.is_empty()
     }
 
     if text.starts_with("\nVOTE:") { @read_ballot(to, text) }
@@ -68,8 +70,8 @@ fn Audience.watch(edit self, typed: Str, messages: [Message]) {
     }
 
     if text.starts_with("\nTHE REVEAL") { @check_reveal(text) }
-    if text.strip_prefix("\nSCORES: ") is some(rest) {
-      for standing in rest.lines()[0].split_text(", ") {
+    if text.strip_prefix("\nSCORES: ") is some(standings) {
+      for standing in standings.lines()[0].split_text(", ") {
         name = standing.cut(' ').0
         expect standing == "{name} {@scores.get(name) else 0}"
       }
@@ -113,12 +115,7 @@ fn Audience.check_word_list(self, screen: Str) {
   expect shown == Set.of(taught).keys().sorted()
 }
 
-const heading = "You overhear the parrot muttering:"
-
-fn Audience.read_scraps(edit self, name: Str, screen: Str) {
-  rows = (screen.cut_text(heading).1 else "").lines().filter(row => row.starts_with("  "))
-  shown = rows.map(row => Text(row.trim()))
-  expect screen.contains(heading) == not shown.is_empty()
+fn Audience.check_scraps(edit self, name: Str, shown: [Text]) {
   if @scraps.get(name) is some(before) {
     expect shown == before
     return
@@ -146,8 +143,6 @@ fn Audience.read_scraps(edit self, name: Str, screen: Str) {
   expect not sources.is_empty()
   @sources[name] = Set.of(sources.map(used => used.sorted())).keys()
 }
-
-fn undotted(scrap: Str) -> Text { scrap.trim_prefix("... ").trim_suffix(" ...") }
 
 // The lines of this scene that could give a player a scrap.
 fn Audience.lines_for(self, name: Str, used: [Text]) -> List<Text> {

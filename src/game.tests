@@ -1,4 +1,5 @@
 import ./commands { parse_command }
+import ./helpers { scraps_in }
 import ./words { show_line }
 
 fn table_of(
@@ -466,14 +467,6 @@ fn after_lessons(lessons: [(Str, Str)], seed: Int = 1) -> (Game, List<Message>) 
   _ = game.type_in(lessons[0].0, "/start")
   messages = game.teach_all(lessons)
   (game, messages)
-}
-
-// Returns the rows below the heading, which mustn't be there without any.
-fn scraps_in(screen: Str) -> List<Text> {
-  rest = screen.cut_text("You overhear").1 else return []
-  rows = rest.cut_text("\nWRITE:").0.lines()
-  expect rows[0] == " the parrot muttering:" and rows.size > 1
-  rows[1..].map(row => Text(row.strip_prefix("  ") else panic("a scrap isn't indented")))
 }
 
 // Returns every list of scraps that a player is shown in 300 such games.

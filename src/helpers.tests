@@ -27,3 +27,29 @@ pub fn every_character() -> List<Char> {
 
 // There's one for each seat. They're as long as a name can be, in bytes, so that notices are too.
 pub fn long_name(number: Int) -> Text { "{"𐐀".repeat(19)}{"𐐁𐐂𐐃𐐄𐐅𐐆𐐇𐐈𐐉𐐊".char_list()[number]}" }
+
+// The scraps on a screen, as they're shown, and the screen without them or their heading.
+pub data ScrapReading { scraps: List<Text>, rest: Text }
+
+// Scraps have to be indented, below a heading that isn't there without them, and nowhere else.
+pub fn read_scraps(screen: Str) -> ScrapReading {
+  (above, below) = screen.cut_text("\nYou overhear the parrot muttering:\n")
+  var scraps = List<Text>(), rest = Text(above)
+  if below is some(text) {
+    (rows, prompt) = text.cut_text("\nWRITE:")
+    for row in rows.lines() {
+      expect row.starts_with("  ... ") != row.ends_with(" ...")
+      scraps.push(row.strip_prefix("  ") else panic("a scrap isn't indented"))
+    }
+
+    expect not scraps.is_empty()
+    if prompt is some(wording) { rest.add("\nWRITE:{wording}") }
+  }
+
+  expect not rest.contains("You overhear") and not rest.contains("...")
+  ScrapReading { scraps, rest }
+}
+
+pub fn scraps_in(screen: Str) -> List<Text> { read_scraps(screen).scraps }
+
+pub fn undotted(scrap: Str) -> Text { scrap.trim_prefix("... ").trim_suffix(" ...") }

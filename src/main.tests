@@ -4,7 +4,7 @@ import random
 import tasks
 import unicode
 import server/scenarios { checkpoint, close, send_sigterm, wait, write_bytes, write_bytes_until }
-import ./helpers { every_character, long_name }
+import ./helpers { every_character, long_name, scraps_in, undotted }
 
 fn with_server(scenario: fn()) { with_options("", scenario) }
 
@@ -394,20 +394,15 @@ test "silence or a long line ends a connection only before it's seated" with sce
   })
 }
 
-// Returns the words of each scrap on a screen.
-fn scraps_on(screen: Str) -> List<Text> {
-  screen.lines().filter(row => row.contains("...")).map(row => Text(row.replace("...", "").trim()))
-}
-
 test "--scraps sets how many each player overhears" with scenarios {
   (option, for_teachers, for_cy) = each(("", 3, 3), ("--scraps 5", 3, 5), ("--scraps 0", 0, 0))
   with_options(option, () => {
     for name in ["Ann", "Bob", "Cy"] { _ = sit(name) }
     _ = send("Ann", "/start\na1 a2 a3 a4\nb1 b2 b3 b4\nc1 c2 c3 c4\n")
     _ = send("Bob", "d1 d2 d3 d4\ne1 e2 e3 e4\nf1 f2 f3 f4\n")
-    cys = scraps_on(send_until("Cy", "/done\n", "WRITE:"))
-    expect cys.size == for_cy and Set.of(cys.map(scrap => scrap[0])).size == for_cy
-    for name in ["Ann", "Bob"] { expect scraps_on(receive(name)).size == for_teachers }
+    cys = scraps_in(send_until("Cy", "/done\n", "WRITE:"))
+    expect cys.size == for_cy and Set.of(cys.map(scrap => undotted(scrap)[0])).size == for_cy
+    for name in ["Ann", "Bob"] { expect scraps_in(receive(name)).size == for_teachers }
   })
 }
 

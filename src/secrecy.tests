@@ -3,6 +3,7 @@
 import random { Rng }
 import ./commands { parse_command }
 import ./game { Game, Settings }
+import ./helpers { read_scraps }
 import ./scraps { ScrapCount }
 
 // Zed is always the last one that a step waits for, so a step lasts until the test ends it.
@@ -41,10 +42,8 @@ fn Worlds.compare(edit self) -> Text {
         break
       }
 
-      rows = message.text.lines().filter(
-        row => not (@hides_ballot and is_ballot_row(row))
-          and not (@hides_scraps and is_scrap_row(row))
-      )
+      text = if @hides_scraps { read_scraps(message.text).rest } else { copy message.text }
+      rows = text.lines().filter(row => not (@hides_ballot and is_ballot_row(row)))
       screen.push(rows.join("\n"))
     }
 
@@ -56,10 +55,6 @@ fn Worlds.compare(edit self) -> Text {
 }
 
 fn is_ballot_row(row: Str) -> Bool { row.cut('.').0.trim().to_int() is not none }
-
-fn is_scrap_row(row: Str) -> Bool {
-  row == "You overhear the parrot muttering:" or row.starts_with("  ... ") or row.ends_with(" ...")
-}
 
 // A player types one thing in the first world, and another in the second. Ann then asks for the
 // word list.
