@@ -85,7 +85,7 @@ test "a full-width apostrophe doesn't split a word" {
   var game = ready_to_teach()
   expect game.reply_to("Ann", "we don＇t want ＇wet＇ soup")
     == `Squawk! "we don't want wet soup" (1 of 3)`
-  _ = game.both_pass()
+  _ = game.all_pass()
   expect game.reply_to("Bob", "don't want we").starts_with(`Your entry is "don't want we".`)
 }
 
@@ -95,7 +95,7 @@ test "punctuation after a Greek word in capitals doesn't change it" {
     expect game.reply_to(name, typed) == `Squawk! "το φως και το νερο" (1 of 3)`
   }
 
-  expect words_in(seen_by("Bob", game.both_pass())) == "και νερο το φως"
+  expect words_in(seen_by("Bob", game.all_pass())) == "και νερο το φως"
   expect game.reply_to("Bob", "ΝΕΡΟ ΚΑΙ ΦΩΣ").starts_with(`Your entry is "νερο και φως".`)
 }
 
@@ -103,7 +103,7 @@ test "an accented word is listed by its plain letters, but is still a different 
   var game = ready_to_teach()
   _ = game.type_in("Ann", "un éclair à la vanille\noù est la côte")
   _ = game.type_in("Bob", "le zèbre est à moi\nou a la cote")
-  expect words_in(seen_by("Bob", game.both_pass()))
+  expect words_in(seen_by("Bob", game.all_pass()))
     == "a à cote côte éclair est la le moi ou où un vanille zèbre"
   expect game.reply_to("Bob", "un eclair est").starts_with("The parrot has never heard: eclair.")
 }
@@ -149,10 +149,11 @@ test "the reveal names the impostors and the teachers, and gives out the points"
   expect screen.contains("SCORES: Ann 8, Bob 0, Cy 0")
 }
 
-// Has everyone pass, and returns what Ann sees at the end.
-fn Game.all_pass(edit self) -> Text {
-  for name in ["Bob", "Cy"] { _ = @type_in(name, "/done") }
-  @reply_to("Ann", "/done")
+// Has everyone who's present type /done, and returns what they're told at the end. Ann goes last,
+// so if she was already done, she passes the next step.
+fn Game.all_pass(edit self) -> List<Message> {
+  for name in @present().filter(name => name != "Ann") { _ = @type_in(name, "/done") }
+  @type_in("Ann", "/done")
 }
 
 test "the parrot remembers earlier scenes, and the next game starts afresh" {
@@ -162,15 +163,15 @@ test "the parrot remembers earlier scenes, and the next game starts afresh" {
   expect game.step is :between_scenes
   for name in ["Ann", "Bob", "Cy"] { _ = game.type_in(name, "") }
   _ = game.type_in("Cy", "this cake is a lie")
-  expect game.all_pass().contains("cake  cold  fire")
+  expect seen_by("Ann", game.all_pass()).contains("cake  cold  fire")
   expect game.reply_to("Ann", each("my soup is cold", "the soup is on fire"))
     .contains("earlier scene")
 
-  ending = game.all_pass()
+  ending = seen_by("Ann", game.all_pass())
   expect ending.contains("Nobody wrote a line") and ending.contains("CURTAIN: Ann wins")
   _ = game.type_in("Ann", "/start")
   expect game.parrot.lessons.is_empty() and game.parrot.performed.is_empty()
-  ending_again = game.all_pass()
+  ending_again = seen_by("Ann", game.all_pass())
   expect ending_again.contains("Nobody fed the parrot") and ending_again.contains("Ann 0, Bob 0")
 }
 
@@ -190,8 +191,8 @@ test "the parrot's lines come from this scene, though the last has better ones l
 test "leaders who tie share the win, and nobody wins with no points" {
   var tied = ready_to_vote(1), scoreless = ready_to_vote(1)
   for name in ["Bob", "Cy"] { _ = tied.vote_for(name, "the soup is on fire") }
-  expect tied.all_pass().contains("Bob 2, Cy 2, Ann 0\n=== CURTAIN: Bob and Cy tie")
-  expect scoreless.all_pass().contains("the parrot takes the bow")
+  expect seen_by("Ann", tied.all_pass()).contains("Bob 2, Cy 2, Ann 0\n=== CURTAIN: Bob and Cy tie")
+  expect seen_by("Ann", scoreless.all_pass()).contains("the parrot takes the bow")
 }
 
 test "a scene has no vote if the parrot is speechless" {
@@ -199,7 +200,7 @@ test "a scene has no vote if the parrot is speechless" {
   _ = game.type_in("Ann", "/start\nha ha ha ha")
   _ = game.all_pass()
   _ = game.type_in("Bob", "ha ha ha")
-  expect game.all_pass().contains("can think of nothing new")
+  expect seen_by("Ann", game.all_pass()).contains("can think of nothing new")
 }
 
 fn Game.tick_at(edit self, now: MonotonicTime) -> List<Message> {
@@ -298,7 +299,7 @@ test "whoever takes a seat during the writing can't replace its entry, and plays
   _ = game.all_pass()
   expect game.reply_to("Bob", "").contains("my cake is soup   (yours)")
   expect game.vote_for("Bob", "this cake is on fire").starts_with("You voted for")
-  expect game.all_pass().contains("SCORES: Bob 5, Ann 0, Cy 0")
+  expect seen_by("Ann", game.all_pass()).contains("SCORES: Bob 5, Ann 0, Cy 0")
 }
 
 test "an author can't vote for their entry from a seat that they left before the writing" {
@@ -351,7 +352,7 @@ test "a watcher isn't told to type, and a player still is" {
   new_notice = "You're only watching this scene, since it began without you."
   var game = table_of(["Ann", "Bob"], scrap_count: 0)
   _ = game.type_in("Ann", "/start\na b c d")
-  _ = game.both_pass()
+  _ = game.all_pass()
   words = "\nThe parrot knows these words:\n  a  b  c  d"
   writing = "{words}\nWRITE: The players are writing their lines.\n{new_notice}"
   _ = game.join("Cy")
@@ -416,7 +417,7 @@ test "whatever anyone types, whenever they do, they get an answer" {
 
 test "someone who sits down after the curtain can't read the last game's words" {
   var game = ready_to_vote(1)
-  expect game.all_pass().contains("CURTAIN")
+  expect seen_by("Ann", game.all_pass()).contains("CURTAIN")
   _ = game.join("Di")
   _ = game.take_messages()
   expect game.reply_to("Di", "/words") == "The parrot doesn't know any words yet."
@@ -580,7 +581,7 @@ test "a line gives a player one scrap in a game, and none to those who taught it
   for _ in 0..2 { _ = game.all_pass() }
   expect scrap_counts(game.teach_all([("Ann", line), ("Bob", ""), ("Cy", "")])) == [0, 0, 0]
 
-  expect game.all_pass().contains("CURTAIN")
+  expect seen_by("Ann", game.all_pass()).contains("CURTAIN")
   _ = game.type_in("Ann", "/start")
   expect scrap_counts(game.teach_all([("Ann", line), ("Bob", ""), ("Cy", "")])) == [0, 1, 1]
 }
@@ -664,7 +665,7 @@ test "the reveal shows what an author borrowed, even if they've left" {
 test "a shared entry's scraps go author by author, and a teacher borrows nothing" {
   var game = after_lessons([("Cy", "")] + long_and_short).0
   for name in ["Cy", "Bob", "Ann"] { _ = game.type_in(name, "on fire again today") }
-  expect game.all_pass().contains("""
+  expect seen_by("Ann", game.all_pass()).contains("""
     That was Ann, Bob and Cy, who fooled nobody.
     {bobs_borrowing}
     {bobs_borrowing.replace("Bob", "Cy")}
@@ -678,7 +679,7 @@ test "the reveal doesn't show a scrap from an earlier scene" {
   _ = game.teach_all([("Ann", "this cake is a lie"), ("Bob", ""), ("Cy", "")])
   _ = game.type_in("Bob", "on fire again today")
   _ = game.all_pass()
-  screen = game.all_pass()
+  screen = seen_by("Ann", game.all_pass())
   expect screen.contains("That was Bob") and not screen.contains("overheard")
 }
 
@@ -687,12 +688,6 @@ fn ready_to_teach(seed: Int = 1) -> Game {
   var game = table_of(["Ann", "Bob"], seed: seed)
   _ = game.type_in("Ann", "/start")
   game
-}
-
-// Has Ann and then Bob pass, and returns what they're told at the end.
-fn Game.both_pass(edit self) -> List<Message> {
-  _ = @type_in("Ann", "/done")
-  @type_in("Bob", "/done")
 }
 
 fn words_in(screen: Str) -> Text {
@@ -711,7 +706,7 @@ test "a mistyped lesson can be taken back in secret, and another taught in its p
   expect game.type_in("Ann", "/undo") == only_to("Ann", `The parrot forgets "my hrose is on fire".`)
   expect game.reply_to("Ann", "my horse is on fire").ends_with("(1 of 3)")
   _ = game.type_in("Bob", "the soup is getting cold")
-  screen = seen_by("Bob", game.both_pass())
+  screen = seen_by("Bob", game.all_pass())
   expect words_in(screen) == "cold fire getting horse is my on soup the"
   expect scraps_in(screen) == ["my horse is ..."] or scraps_in(screen) == ["... is on fire"]
   expect game.reply_to("Bob", "my hrose is cold").starts_with("The parrot has never heard: hrose.")
@@ -733,7 +728,7 @@ test "each /undo takes back the player's latest line, and nobody else's" {
   expect game.reply_to("Ann", "/undo") == no_line
   expect game.reply_to("Ann", "").starts_with("TEACH: Type 3 lines ")
   expect game.reply_to("Bob", "").starts_with("TEACH: Type 1 line ")
-  messages = game.both_pass()
+  messages = game.all_pass()
   expect words_in(seen_by("Ann", messages)) == "e f g h m n o p"
   expect ["Ann", "Bob"].map(name => scraps_in(seen_by(name, messages)).size) == [2, 0]
 }
@@ -742,12 +737,12 @@ test "a line that's taken back stays if another player taught it, who gets all t
   var game = ready_to_teach()
   for name in ["Ann", "Bob"] { _ = game.type_in(name, "my horse is on fire") }
   _ = game.type_in("Ann", "/undo")
-  messages = game.both_pass()
+  messages = game.all_pass()
   expect ["Ann", "Bob"].map(name => scraps_in(seen_by(name, messages)).size) == [1, 0]
   expect game.reply_to("Ann", "my horse is on fire").contains("whole taught line")
   _ = game.type_in("Ann", "on fire my horse")
   _ = game.type_in("Bob", "/done")
-  screen = seen_by("Ann", game.both_pass())
+  screen = seen_by("Ann", game.all_pass())
   expect screen.contains(" <- Bob: ") and screen.count(" <- Bob: ") == screen.count(" <- ")
 }
 
@@ -755,14 +750,14 @@ test "a line that a player taught twice is taken back once" {
   var game = ready_to_teach()
   _ = game.type_in("Ann", "a b c d\na b c d\n/undo")
   expect game.reply_to("Ann", "").starts_with("TEACH: Type 2 lines ")
-  expect words_in(seen_by("Ann", game.both_pass())) == "a b c d"
+  expect words_in(seen_by("Ann", game.all_pass())) == "a b c d"
 }
 
 test "a line that was taken back can be an entry" {
   var game = ready_to_teach()
   _ = game.type_in("Ann", "my horse is on fire\n/undo\nmy horse is cold")
   _ = game.type_in("Bob", "the soup is on fire")
-  _ = game.both_pass()
+  _ = game.all_pass()
   expect game.reply_to("Bob", "my horse is on fire").starts_with("Your entry is")
 }
 
@@ -770,19 +765,19 @@ test "/undo works only while teaching, and only on this scene's lines" {
   var game = table_of(["Ann", "Bob"])
   expect game.type_in("Ann", "/undo") == only_to("Ann", not_teaching)
   _ = game.type_in("Ann", "/start\na b c d")
-  _ = game.both_pass()
+  _ = game.all_pass()
   _ = game.type_in("Ann", "d c b")
   expect game.type_in("Ann", "/undo") == only_to("Ann", not_teaching)
   expect game.reply_to("Bob", "/done").contains("VOTE:")
   expect game.type_in("Ann", "/undo") == only_to("Ann", not_teaching)
-  expect seen_by("Ann", game.both_pass()).contains("THE REVEAL")
+  expect seen_by("Ann", game.all_pass()).contains("THE REVEAL")
   expect game.type_in("Ann", "/undo") == only_to("Ann", not_teaching)
 
-  expect seen_by("Ann", game.both_pass()).contains("SCENE 2 OF 2")
+  expect seen_by("Ann", game.all_pass()).contains("SCENE 2 OF 2")
   expect game.type_in("Ann", "/undo") == only_to("Ann", no_line)
   expect game.reply_to("Ann", "a b c d\n/undo").ends_with(`The parrot forgets "a b c d".`)
   _ = game.type_in("Ann", "e f g h")
-  expect words_in(seen_by("Ann", game.both_pass())) == "a b c d e f g h"
+  expect words_in(seen_by("Ann", game.all_pass())) == "a b c d e f g h"
 }
 
 test "/help lists /undo, with scraps or without" {
@@ -865,7 +860,7 @@ test "coming back hides only that seat's lines, and only for that scene" {
   _ = game.come_back("Ann", "Ann")
   expect game.reply_to("Bob", "/undo") == `The parrot forgets "e f g h".`
   expect game.reply_to("Ann", "i j k l\n/undo").ends_with("\"i j k l\".\n{ann_again}")
-  for _ in 0..3 { _ = game.both_pass() }
+  for _ in 0..3 { _ = game.all_pass() }
   expect game.reply_to("Ann", "m n o p\n/undo").ends_with(`The parrot forgets "m n o p".`)
 }
 
@@ -930,7 +925,7 @@ test "the reveal has the entries and then the parrot's lines, in the ballot's or
   entries = ballot.filter(row => ["my soup is cold", "the horse is cold"].has(row[5..]))
   parrots = ballot.filter(row => not entries.has(row))
   expect entries.size == 2 and parrots.size == 2
-  expect numbered_rows(seen_by("Ann", game.both_pass())) == entries + parrots
+  expect numbered_rows(seen_by("Ann", game.all_pass())) == entries + parrots
 }
 
 test "a /done just after a step ends passes the next, but an entry is still accepted" {
