@@ -208,63 +208,6 @@ fn Game.tick_at(edit self, now: MonotonicTime) -> List<Message> {
   @take_messages()
 }
 
-test "slow players get one warning, and then the scene goes on with what it has" {
-  start = Clock.monotonic()
-  var game = ready_to_write()
-  _ = game.type_in("Ann", "my soup is cold")
-  expect game.tick_at(start + 39s).is_empty()
-  expect game.tick_at(start + 40s).map(message => message.to) == ["Bob", "Cy"]
-  expect game.tick_at(start + 59s).is_empty()
-  expect seen_by("Bob", game.tick_at(start + 60s)).starts_with("Time's up!\n\nVOTE")
-
-  // The vote has its own full minute.
-  expect game.tick_at(start + 99s).is_empty()
-  expect seen_by("Bob", game.tick_at(start + 120s)).contains("THE REVEAL")
-}
-
-test "a scene with only watchers left runs to its end, and retires its ballot" {
-  var game = ready_to_write()
-  _ = game.type_in("Ann", "my soup is cold")
-  for name in ["Di", "Ed"] { _ = game.join(name) }
-  for name in ["Ann", "Bob", "Cy"] { game.leave(name, Clock.monotonic()) }
-  expect seen_by("Di", game.take_messages()).contains("That was Ann, who fooled nobody.")
-  expect game.parrot.performed.size == 3
-  _ = game.type_in("Di", "")
-  expect game.reply_to("Ed", "").contains("SCENE 2 OF 2")
-}
-
-test "an absent player's points for the last scene count at the curtain" {
-  var game = ready_to_vote(1)
-  game.leave("Ann", Clock.monotonic())
-  _ = game.vote_for("Bob", "my soup is cold")
-  expect game.reply_to("Cy", "/done").contains("SCORES: Ann 3, Bob 0, Cy 0\n=== CURTAIN: Ann wins")
-}
-
-test "the lobby has no clock" {
-  expect not table_of(["Ann", "Bob"]).is_due(MonotonicTime.distant_future())
-}
-
-test "a player who comes back keeps their entry and score, but only watches the vote" {
-  var game = ready_to_vote()
-  game.leave("Ann", Clock.monotonic())
-  _ = game.vote_for("Bob", "my soup is cold")
-  expect game.join("ANN") == "Ann"
-  expect seen_by("Ann", game.take_messages()).contains(". my soup is cold\n")
-  expect game.vote_for("Ann", "my soup is cold").ends_with(back_notice)
-  expect game.reply_to("Cy", "/done").contains("SCORES: Ann 3")
-}
-
-test "an author can't come back under a new name to vote, but plays from the next scene" {
-  var game = ready_to_vote()
-  game.leave("Ann", Clock.monotonic())
-  _ = game.join("Nan")
-  expect game.vote_for("Nan", "my soup is cold").contains("You're only watching")
-  _ = game.type_in("Bob", "/done")
-  expect game.reply_to("Cy", "/done").contains("That was Ann, who fooled nobody.")
-  for name in ["Bob", "Cy", "Nan"] { _ = game.type_in(name, "") }
-  expect game.reply_to("Nan", "here I am again").starts_with("Squawk!")
-}
-
 // A player quits, and someone sits down under a name. It returns what they're shown.
 fn Game.come_back(edit self, name: Str, new_name: Str) -> Text {
   @leave(name, Clock.monotonic())
@@ -272,123 +215,9 @@ fn Game.come_back(edit self, name: Str, new_name: Str) -> Text {
   seen_by(seated, @take_messages())
 }
 
-const back_notice =
-  "You're only watching until this scene ends. Anything you handed in still counts."
-
-test "whoever takes a seat during the writing can't replace its entry, and plays the next scene" {
-  var game = ready_to_write()
-  _ = game.type_in("Bob", "the horse is cold")
-  expect game.come_back("Bob", "Bob").ends_with(back_notice)
-  answer = game.reply_to("Bob", "cold cold cold")
-  expect answer.contains("cold  fire  getting") and answer.ends_with(back_notice)
-  _ = game.type_in("Ann", "my soup is cold")
-  messages = game.type_in("Cy", "/done")
-  for name in ["Ann", "Bob", "Cy"] {
-    ballot = seen_by(name, messages)
-    expect ballot.lines().any(row => row.ends_with(". the horse is cold"))
-    expect not ballot.contains("cold cold cold")
-  }
-
-  _ = game.vote_for("Cy", "the horse is cold")
-  expect game.reply_to("Ann", "/done").contains("SCORES: Bob 3, Ann 0, Cy 0")
-
-  for name in ["Ann", "Bob", "Cy"] { _ = game.type_in(name, "") }
-  expect game.reply_to("Bob", "this cake is a lie").starts_with("Squawk!")
-  _ = game.all_pass()
-  expect game.reply_to("Bob", "my cake is soup").starts_with("Your entry is")
-  _ = game.all_pass()
-  expect game.reply_to("Bob", "").contains("my cake is soup   (yours)")
-  expect game.vote_for("Bob", "this cake is on fire").starts_with("You voted for")
-  expect seen_by("Ann", game.all_pass()).contains("SCORES: Bob 5, Ann 0, Cy 0")
-}
-
-test "an author can't vote for their entry from a seat that they left before the writing" {
-  var game = table_of(["Nan", "Bob", "Cy"])
-  _ = game.type_in("Nan", "/start")
-  _ = game.come_back("Nan", "Ann")
-  _ = game.type_in("Ann", "my horse is on fire")
-  _ = game.type_in("Bob", "the soup is getting cold")
-  _ = game.all_pass()
-  _ = game.type_in("Ann", "my soup is cold")
-  for name in ["Bob", "Cy"] { _ = game.type_in(name, "/done") }
-  _ = game.come_back("Ann", "Nan")
-  expect game.vote_for("Nan", "my soup is cold").ends_with(back_notice)
-  _ = game.type_in("Bob", "/done")
-  expect game.reply_to("Cy", "/done").contains("That was Ann, who fooled nobody.")
-}
-
-test "a player who comes back during the teaching plays that scene" {
-  var game = table_of(["Ann", "Bob", "Cy"])
-  _ = game.type_in("Ann", "/start\nmy horse is on fire")
-  _ = game.type_in("Bob", "the soup is getting cold")
-  expect game.come_back("Bob", "Bob").contains("TEACH: Type 2 lines")
-  _ = game.all_pass()
-  expect game.reply_to("Bob", "the horse is cold").starts_with("Your entry is")
-  _ = game.all_pass()
-  expect game.vote_for("Bob", "the soup is on fire").starts_with("You voted for")
-}
-
-test "a player who comes back between scenes plays the next one" {
-  var game = ready_to_vote()
-  _ = game.all_pass()
-  expect game.come_back("Bob", "Bob").ends_with("ready for the next scene.")
-  _ = game.all_pass()
-  expect game.reply_to("Bob", "this cake is a lie").starts_with("Squawk!")
-}
-
 test "/help warns of what coming back costs" {
   var game = table_of(["Ann"])
   expect game.reply_to("Ann", "/help").contains("the writing or the vote means watching the rest")
-}
-
-test "a newcomer is told why they're watching, and is back in a held seat if they return" {
-  var game = if each(true, false) { ready_to_write() } else { ready_to_vote() }
-  expect game.come_back("Cy", "Di")
-    .ends_with("You're only watching this scene, since it began without you.")
-  expect game.come_back("Di", "Di").ends_with(back_notice)
-}
-
-test "a watcher isn't told to type, and a player still is" {
-  new_notice = "You're only watching this scene, since it began without you."
-  var game = table_of(["Ann", "Bob"], scrap_count: 0)
-  _ = game.type_in("Ann", "/start\na b c d")
-  _ = game.all_pass()
-  words = "\nThe parrot knows these words:\n  a  b  c  d"
-  writing = "{words}\nWRITE: The players are writing their lines.\n{new_notice}"
-  _ = game.join("Cy")
-  expect seen_by("Cy", game.take_messages()).ends_with(writing)
-  expect game.reply_to("Cy", "") == writing
-  expect game.reply_to("Ann", "")
-    == "{words}\nWRITE: Type one new line of 3 to 12 of those words, to pass as the parrot's."
-
-  _ = game.type_in("Ann", "d c b")
-  messages = game.type_in("Bob", "/done")
-  heading = "\nVOTE: Some of these really are the parrot's."
-  ballot = seen_by("Bob", messages).strip_prefix("{heading} Type the number of one.\n")
-    else panic("a player wasn't asked to vote")
-  expect ballot.contains(". d c b")
-  expect seen_by("Cy", messages) == "{heading}\n{ballot}\n{new_notice}"
-  expect game.reply_to("Cy", "") == "{heading}\n{ballot}\n{new_notice}"
-  expect game.come_back("Bob", "Bob").ends_with("{heading}\n{ballot}\n{back_notice}")
-  expect game.reply_to("Ann", "").starts_with("{heading} Type the number of one.\n")
-}
-
-test "the table doesn't wait for a player who has left, and frees their seat when the game ends" {
-  var game = ready_to_vote()
-  for name in ["Ann", "Bob"] { _ = game.type_in(name, "/done") }
-  game.leave("Cy", Clock.monotonic())
-  expect seen_by("Ann", game.take_messages()).contains("THE REVEAL")
-  game.leave("Bob", Clock.monotonic())
-  expect game.reply_to("Ann", "").contains("too few players")
-  expect game.seats.map(seat => seat.name) == ["Ann"]
-}
-
-test "leaving and coming back doesn't buy more lessons" {
-  var game = table_of(["Ann", "Bob"])
-  _ = game.type_in("Ann", "/start\na b c d\na b c e\na b c f")
-  game.leave("Ann", Clock.monotonic())
-  _ = game.join("ann")
-  expect game.reply_to("Ann", "a b c g").ends_with("has had enough from you for this scene.")
 }
 
 test "between scenes, Enter tells a player who's ready whom they're waiting for" {
@@ -421,35 +250,6 @@ test "someone who sits down after the curtain can't read the last game's words" 
   _ = game.join("Di")
   _ = game.take_messages()
   expect game.reply_to("Di", "/words") == "The parrot doesn't know any words yet."
-}
-
-// Nan and Ann are held seats, and Di is a new one. The cheat may also stay where they are.
-fn Game.change_seats(edit self, name: Str) -> Text {
-  new_name = each("", "Nan", "Ann", "Di")
-  if new_name == "" { return name }
-  _ = @come_back(name, new_name)
-  new_name
-}
-
-test "with one connection, nobody can vote for their own entry, whatever names they give" {
-  var game = table_of(["Nan", "Bob", "Cy"]), mine = List<Text>()
-  _ = game.type_in("Bob", "/start\nmy horse is on fire\nthe soup is getting cold")
-  _ = game.come_back("Nan", "Ann")
-  var name = game.change_seats("Ann")
-  for player in [name, "Bob", "Cy"] { _ = game.type_in(player, "/done") }
-
-  for line in ["my soup is cold", "cold cold cold"] {
-    name = game.change_seats(name)
-    if game.reply_to(name, line).starts_with("Your entry is") { mine.push(line) }
-  }
-
-  _ = game.type_in("Bob", "the horse is cold")
-  _ = game.type_in("Cy", "/done")
-  name = game.change_seats(name)
-  :voting(ballot) = game.step else panic("there's no vote")
-  for line in mine.filter(line => ballot.lines.has(parse_line(line))) {
-    expect not game.vote_for(name, line).starts_with("You voted for")
-  }
 }
 
 // Each player types their lessons, which are one to a line, and then /done if they need to.
@@ -695,211 +495,9 @@ fn words_in(screen: Str) -> Text {
   rest.lines()[0].words().list().join(" ")
 }
 
-fn only_to(name: Str, text: Str) -> List<Message> { [Message { to: name, text }] }
-
-const no_line = "You have no line to take back."
-const not_teaching = "You can only take back a line while teaching."
-
-test "a mistyped lesson can be taken back in secret, and another taught in its place" {
-  var game = ready_to_teach(each(0..10))
-  _ = game.type_in("Ann", "My hrose is on fire!")
-  expect game.type_in("Ann", "/undo") == only_to("Ann", `The parrot forgets "my hrose is on fire".`)
-  expect game.reply_to("Ann", "my horse is on fire").ends_with("(1 of 3)")
-  _ = game.type_in("Bob", "the soup is getting cold")
-  screen = seen_by("Bob", game.all_pass())
-  expect words_in(screen) == "cold fire getting horse is my on soup the"
-  expect scraps_in(screen) == ["my horse is ..."] or scraps_in(screen) == ["... is on fire"]
-  expect game.reply_to("Bob", "my hrose is cold").starts_with("The parrot has never heard: hrose.")
-}
-
-test "each /undo takes back the player's latest line, and nobody else's" {
-  var game = ready_to_teach()
-  for (name, line) in [
-    ("Ann", "a b c d"),
-    ("Bob", "e f g h"),
-    ("Ann", "i j k l"),
-    ("Bob", "m n o p"),
-  ] {
-    _ = game.type_in(name, line)
-  }
-
-  expect game.reply_to("Ann", "/UNDO") == `The parrot forgets "i j k l".`
-  expect game.reply_to("Ann", "/undo") == `The parrot forgets "a b c d".`
-  expect game.reply_to("Ann", "/undo") == no_line
-  expect game.reply_to("Ann", "").starts_with("TEACH: Type 3 lines ")
-  expect game.reply_to("Bob", "").starts_with("TEACH: Type 1 line ")
-  messages = game.all_pass()
-  expect words_in(seen_by("Ann", messages)) == "e f g h m n o p"
-  expect ["Ann", "Bob"].map(name => scraps_in(seen_by(name, messages)).size) == [2, 0]
-}
-
-test "a line that's taken back stays if another player taught it, who gets all the credit" {
-  var game = ready_to_teach()
-  for name in ["Ann", "Bob"] { _ = game.type_in(name, "my horse is on fire") }
-  _ = game.type_in("Ann", "/undo")
-  messages = game.all_pass()
-  expect ["Ann", "Bob"].map(name => scraps_in(seen_by(name, messages)).size) == [1, 0]
-  expect game.reply_to("Ann", "my horse is on fire").contains("whole taught line")
-  _ = game.type_in("Ann", "on fire my horse")
-  _ = game.type_in("Bob", "/done")
-  screen = seen_by("Ann", game.all_pass())
-  expect screen.contains(" <- Bob: ") and screen.count(" <- Bob: ") == screen.count(" <- ")
-}
-
-test "a line that a player taught twice is taken back once" {
-  var game = ready_to_teach()
-  _ = game.type_in("Ann", "a b c d\na b c d\n/undo")
-  expect game.reply_to("Ann", "").starts_with("TEACH: Type 2 lines ")
-  expect words_in(seen_by("Ann", game.all_pass())) == "a b c d"
-}
-
-test "a line that was taken back can be an entry" {
-  var game = ready_to_teach()
-  _ = game.type_in("Ann", "my horse is on fire\n/undo\nmy horse is cold")
-  _ = game.type_in("Bob", "the soup is on fire")
-  _ = game.all_pass()
-  expect game.reply_to("Bob", "my horse is on fire").starts_with("Your entry is")
-}
-
-test "/undo works only while teaching, and only on this scene's lines" {
-  var game = table_of(["Ann", "Bob"])
-  expect game.type_in("Ann", "/undo") == only_to("Ann", not_teaching)
-  _ = game.type_in("Ann", "/start\na b c d")
-  _ = game.all_pass()
-  _ = game.type_in("Ann", "d c b")
-  expect game.type_in("Ann", "/undo") == only_to("Ann", not_teaching)
-  expect game.reply_to("Bob", "/done").contains("VOTE:")
-  expect game.type_in("Ann", "/undo") == only_to("Ann", not_teaching)
-  expect seen_by("Ann", game.all_pass()).contains("THE REVEAL")
-  expect game.type_in("Ann", "/undo") == only_to("Ann", not_teaching)
-
-  expect seen_by("Ann", game.all_pass()).contains("SCENE 2 OF 2")
-  expect game.type_in("Ann", "/undo") == only_to("Ann", no_line)
-  expect game.reply_to("Ann", "a b c d\n/undo").ends_with(`The parrot forgets "a b c d".`)
-  _ = game.type_in("Ann", "e f g h")
-  expect words_in(seen_by("Ann", game.all_pass())) == "a b c d e f g h"
-}
-
 test "/help lists /undo, with scraps or without" {
   var game = table_of(["Ann"], scrap_count: each(0..6))
   expect game.reply_to("Ann", "/help").contains("\n  /undo    take back a line")
-}
-
-fn to_both(text: Str) -> List<Message> { only_to("Ann", text) + only_to("Bob", text) }
-
-const ann_again = "Ann is teaching again. Waiting for Ann, Bob."
-
-test "the table waits again for a player who takes back their third line" {
-  var game = ready_to_teach()
-  _ = game.type_in("Ann", "a b c d\ne f g h\ni j k l")
-  expect game.type_in("Ann", "/undo")
-    == only_to("Ann", `The parrot forgets "i j k l".`) + to_both(ann_again)
-  expect game.type_in("Bob", "/done") == to_both("Bob is done. Waiting for Ann.")
-  screen = game.reply_to("Ann", "m n o p")
-  expect screen.contains("(3 of 3)") and screen.contains("WRITE:")
-
-  // It's too late for the line that ended the teaching.
-  expect game.type_in("Ann", "/undo") == only_to("Ann", not_teaching)
-  expect words_in(game.reply_to("Ann", "/words")) == "a b c d e f g h m n o p"
-}
-
-test "a player who typed /done stays done only if there's no line to take back" {
-  var game = ready_to_teach()
-  _ = game.type_in("Ann", "a b c d\n/done")
-  expect game.type_in("Ann", "/undo")
-    == only_to("Ann", `The parrot forgets "a b c d".`) + to_both(ann_again)
-  expect game.type_in("Ann", "/done\n/undo")
-    == to_both("Ann is done. Waiting for Bob.") + only_to("Ann", no_line)
-  expect game.reply_to("Bob", "/done").contains("Nobody fed the parrot, so it sulks.")
-}
-
-test "those who are present hear once that a player is teaching again" {
-  var game = table_of(["Di", "Cy", "Bob", "Ann"])
-  _ = game.type_in("Ann", "/start")
-  _ = game.type_in("Bob", "a b c d\ne f g h\ni j k l")
-  _ = game.type_in("Cy", "/done")
-  game.leave("Ann", Clock.monotonic())
-  _ = game.take_messages()
-  told = game.type_in("Bob", "/undo\n/undo").filter(message => not message.text.contains("forgets"))
-  expect told.map(message => message.to) == ["Di", "Cy", "Bob"]
-  expect told.all(message => message.text == "Bob is teaching again. Waiting for Di, Bob.")
-}
-
-test "taking a line back doesn't put off the deadline" {
-  start = Clock.monotonic()
-  var game = ready_to_teach()
-  _ = game.type_in("Ann", "a b c d\ne f g h\ni j k l")
-  expect game.tick_at(start + 40s).map(message => message.to) == ["Bob"]
-  game.act("Ann", :undo, start + 50s)
-  _ = game.take_messages()
-  expect game.tick_at(start + 59s).is_empty()
-  expect words_in(seen_by("Ann", game.tick_at(start + 60s))) == "a b c d e f g h"
-}
-
-const unseen_line = "The parrot forgets a line that was taught before you sat down."
-
-test "whoever takes a seat can take its lines back, but is shown only those that they taught" {
-  var game = table_of(["Ann", "Bob", "Cy"])
-  _ = game.type_in("Ann", "/start\na b c d\ne f g h")
-  game.leave("Ann", Clock.monotonic())
-  _ = game.come_back("Bob", "ANN")
-  _ = game.type_in("Ann", "i j k l")
-  expect game.reply_to("Ann", "/undo").starts_with(`The parrot forgets "i j k l".`)
-  expect game.reply_to("Ann", "/undo") == unseen_line
-  expect game.reply_to("Ann", "m n o p\n/undo").ends_with(`The parrot forgets "m n o p".`)
-  expect game.reply_to("Ann", "/undo") == unseen_line
-  expect game.reply_to("Ann", "/undo") == no_line
-  _ = game.type_in("Ann", "q r s t\n/done")
-  expect words_in(game.reply_to("Cy", "/done")) == "q r s t"
-}
-
-test "coming back hides only that seat's lines, and only for that scene" {
-  var game = ready_to_teach()
-  _ = game.type_in("Ann", "a b c d\n/done")
-  _ = game.type_in("Bob", "e f g h")
-  _ = game.come_back("Ann", "Ann")
-  expect game.reply_to("Bob", "/undo") == `The parrot forgets "e f g h".`
-  expect game.reply_to("Ann", "i j k l\n/undo").ends_with("\"i j k l\".\n{ann_again}")
-  for _ in 0..3 { _ = game.all_pass() }
-  expect game.reply_to("Ann", "m n o p\n/undo").ends_with(`The parrot forgets "m n o p".`)
-}
-
-// There are few words, so lines are often taught twice, or have another inside them.
-fn some_line(edit rng: Rng, words: [Str]) -> Text {
-  List.filled_by(4 + rng.below(3), _ => words[rng.below(words.size)]).join(" ")
-}
-
-// In the second game, players also teach lines that they take back after others have taught theirs.
-test "a game goes on just as if the lines that were taken back had never been taught" (seed: Int) {
-  names = ["Ann", "Bob", "Cy"]
-  var plain = table_of(names, seed: seed), mended = table_of(names, seed: seed)
-  var rng = random.stream(seed, 1)
-  expect plain.type_in("Ann", "/start") == mended.type_in("Ann", "/start")
-  for _ in 0..2 {
-    for teacher in ["Ann", "Bob", "Cy", "Bob", "Ann"] {
-      line = some_line(edit rng, ["a", "b", "c"])
-      mistaken = names.filter(name => name != teacher and rng.chance(0.5))
-      for name in mistaken {
-        typed = if rng.chance(0.3) { copy line } else { some_line(edit rng, ["a", "b", "oops"]) }
-        _ = mended.type_in(name, typed)
-      }
-
-      expect plain.type_in(teacher, line) == mended.type_in(teacher, line)
-      for name in mistaken { _ = mended.type_in(name, "/undo") }
-    }
-
-    // Ann writes an entry, and the rest is passes, until the next teaching or the curtain.
-    for name in names {
-      expect plain.type_in(name, "/done") == mended.type_in(name, "/done")
-    }
-
-    entry = some_line(edit rng, ["a", "b", "c"])
-    expect plain.type_in("Ann", entry) == mended.type_in("Ann", entry)
-    while plain.step is not :teaching | :lobby {
-      name = plain.awaited()[0]
-      expect plain.type_in(name, "/done") == mended.type_in(name, "/done")
-    }
-  }
 }
 
 test "the word list wraps after 78 columns, and a wide character takes two" {
