@@ -26,66 +26,62 @@ data Audience {
   reveal_count: Int = 0,
 }
 
-// Ann never leaves, so she's told all that the table is.
+// ## Following the game
+
 fn Audience.watch(edit self, typed: Str, messages: [Message]) {
   for Message { to, text } in messages {
-    if text.starts_with("Welcome") and @is_writing_or_voting { @watchers.add(to) }
-    if text.contains("\nWRITE:") { @is_writing_or_voting = true }
-    if text.starts_with("You're only watching") { expect @watchers.has(to) }
-    if text.starts_with("Your entry is") or text.starts_with("You voted for") {
-      expect not @watchers.has(to)
-    }
-
-    // Nothing asks a watcher to type, and the WRITE and VOTE lines ask everyone else.
-    if @watchers.has(to) or text.contains("\nWRITE:") or text.contains("\nVOTE:") {
-      expect text.lower_ascii().contains("type ") == not @watchers.has(to)
-    }
-
-    if text.starts_with("TEACH:") { @is_teaching = true }
-    if text.contains("\nWRITE:") or text.starts_with("\nSCORES:") { @is_teaching = false }
-    if text.starts_with("Welcome") { @fresh_counts[to] = 0 }
-    if text.starts_with("Squawk!") {
-      @lessons.push((to, typed))
-      @fresh_counts.increment(to)
-    }
-
-    if text.starts_with("Your entry is") { @entries[to] = typed }
-    if text.starts_with("You voted for") { @votes[to] = typed.to_int() else panic("not a vote") }
-    ScrapReading { scraps, rest } = read_scraps(text)
-    if text.contains("knows these words:") { @check_word_list(rest) }
-    if text.contains("knows these words:")
-        and @is_writing_or_voting
-        and @ballots.is_empty()
-        and not @watchers.has(to) {
-      @check_scraps(to, scraps)
-    } else {
-      expect scraps.is_empty()
-    }
-
+    @follow_step(text)
+    @follow_player(to, typed, text)
+    @check_watching(to, text)
+    @check_materials(to, text)
     if text.starts_with("\nVOTE:") { @read_ballot(to, text) }
-    if to != "Ann" { continue }
 
-    if text.contains("raises the curtain") {
-      self = Audience { scrap_count: @scrap_count, reveal_count: @reveal_count }
-    }
-
-    if text.starts_with("\nTHE REVEAL") { @check_reveal(text) }
-    if text.strip_prefix("\nSCORES: ") is some(standings) {
-      for standing in standings.lines()[0].split_text(", ") {
-        name = standing.cut(' ').0
-        expect standing == "{name} {@scores.get(name) else 0}"
-      }
-
-      @first_lesson = @lessons.size
-      @fresh_counts.clear()
-      @scraps.clear()
-      @entries.clear()
-      @ballots.clear()
-      @votes.clear()
-      @watchers.clear()
-      @is_writing_or_voting = false
-    }
+    // Ann never leaves, so she's told all that the table is.
+    if to == "Ann" { @follow_announcement(text) }
   }
+}
+
+fn Audience.follow_step(edit self, text: Str) {
+  if text.starts_with("TEACH:") { @is_teaching = true }
+  if text.contains("\nWRITE:") or text.starts_with("\nSCORES:") { @is_teaching = false }
+  if text.contains("\nWRITE:") { @is_writing_or_voting = true }
+}
+
+// A reply shows that a player has sat down, or that what they typed was accepted.
+fn Audience.follow_player(edit self, name: Str, typed: Str, reply: Str) {
+  if reply.starts_with("Welcome") {
+    @fresh_counts[name] = 0
+    if @is_writing_or_voting { @watchers.add(name) }
+  } else if reply.starts_with("Squawk!") {
+    @lessons.push((name, typed))
+    @fresh_counts.increment(name)
+  } else if reply.starts_with("Your entry is") {
+    @entries[name] = typed
+  } else if reply.starts_with("You voted for") {
+    @votes[name] = typed.to_int() else panic("not a vote")
+  }
+}
+
+fn Audience.follow_announcement(edit self, text: Str) {
+  if text.contains("raises the curtain") {
+    self = Audience { scrap_count: @scrap_count, reveal_count: @reveal_count }
+  } else if text.starts_with("\nTHE REVEAL") {
+    @check_reveal(text)
+  } else if text.strip_prefix("\nSCORES: ") is some(rest) {
+    @check_scores(rest.lines()[0])
+    @end_scene()
+  }
+}
+
+fn Audience.end_scene(edit self) {
+  @first_lesson = @lessons.size
+  @fresh_counts.clear()
+  @scraps.clear()
+  @entries.clear()
+  @ballots.clear()
+  @votes.clear()
+  @watchers.clear()
+  @is_writing_or_voting = false
 }
 
 // Returns the answer that /undo has to get.
@@ -106,7 +102,29 @@ fn Audience.undo(edit self, name: Str) -> Text {
   "You have no line to take back."
 }
 
-fn has_words(line: Str, part: Str) -> Bool { " {line} ".contains(" {part} ") }
+fn Audience.check_watching(self, name: Str, text: Str) {
+  is_watcher = @watchers.has(name)
+  if text.starts_with("You're only watching") { expect is_watcher }
+  if text.starts_with("Your entry is") or text.starts_with("You voted for") {
+    expect not is_watcher
+  }
+
+  // Nothing asks a watcher to type, and the WRITE and VOTE lines ask everyone else.
+  if is_watcher or text.contains("\nWRITE:") or text.contains("\nVOTE:") {
+    expect text.lower_ascii().contains("type ") == not is_watcher
+  }
+}
+
+// ## The word list and the scraps
+
+// Scraps come only with the word list, and only to those who are writing.
+fn Audience.check_materials(edit self, name: Str, screen: Str) {
+  ScrapReading { scraps, rest } = read_scraps(screen)
+  has_word_list = screen.contains("knows these words:")
+  is_writer = @is_writing_or_voting and @ballots.is_empty() and not @watchers.has(name)
+  if has_word_list { @check_word_list(rest) }
+  if has_word_list and is_writer { @check_scraps(name, scraps) } else { expect scraps.is_empty() }
+}
 
 fn Audience.check_word_list(self, screen: Str) {
   rows = screen.lines().filter(row => row.starts_with("  "))
@@ -161,27 +179,9 @@ fn Audience.ends_of(self, line: Str) -> List<Text> {
   ends.filter(scrap => not @lessons.any(((_, lesson)) => has_words(scrap, lesson)))
 }
 
-// The rows below an entry have each scrap of its authors' that's inside it, and no more.
-fn Audience.check_borrowing(self, entry: Str, authors: [Text], rows: [Str]) {
-  var at = 0
-  for author in authors.sorted() {
-    used = (@scraps.get(author) else []).filter(scrap => has_words(entry, undotted(scrap)))
-    for scrap in used.sorted_by(
-      scrap => (" {entry} ".find_bytes(" {undotted(scrap)} ") else 0, scrap.size)
-    ) {
-      (quoted, some(source)) = rows[at].cut_text(" <- ") else panic("a scrap has no credit")
-      expect quoted == "{author} overheard \"{undotted(scrap)}\""
-      (teacher, line) = @lessons[@first_lesson..].first_where(
-        ((_, line)) => source.ends_with(": {line}")
-      ) else panic("nobody taught that in this scene")
-      expect source == "{teacher}: {line}" and @ends_of(line).has(scrap)
-      expect (@sources.get(author) else []).any(lines => lines.has(line))
-      at += 1
-    }
-  }
+fn has_words(line: Str, part: Str) -> Bool { " {line} ".contains(" {part} ") }
 
-  expect not rows[at].contains("overheard")
-}
+// ## The ballot, the reveal and the scores
 
 fn Audience.read_ballot(edit self, voter: Str, screen: Str) {
   var ballot = Map<Int, Text>()
@@ -229,13 +229,14 @@ fn Audience.check_reveal(edit self, screen: Str) {
   }
 }
 
-fn in_words(names: [Text]) -> Text {
-  (most, last) = names.sorted().join(",").cut_last(',')
-  if last is some(name) { "{most.replace(",", ", ")} and {name}" } else { most }
-}
-
-fn with_points(voters: [Text], points: Int) -> Text {
-  if voters.is_empty() { "nobody" } else { "{in_words(voters)} (+{points})" }
+fn Audience.check_line(edit self, line: Str, is_entry: Bool) {
+  expect @performed.add(line)
+  expect not @lessons.any(((_, lesson)) => has_words(line, lesson))
+  words = line.words().list()
+  for at, word in words {
+    heard = if is_entry or at == 0 { "{word}" } else { "{words[at - 1]} {word}" }
+    expect @lessons.any(((_, lesson)) => has_words(lesson, heard))
+  }
 }
 
 // The rows below a parrot line spell it out, and each names the first lesson that had its phrase.
@@ -255,15 +256,45 @@ fn Audience.check_trace(self, line: Str, rows: [Str]) {
   expect spelled == line
 }
 
-fn Audience.check_line(edit self, line: Str, is_entry: Bool) {
-  expect @performed.add(line)
-  expect not @lessons.any(((_, lesson)) => has_words(line, lesson))
-  words = line.words().list()
-  for at, word in words {
-    heard = if is_entry or at == 0 { "{word}" } else { "{words[at - 1]} {word}" }
-    expect @lessons.any(((_, lesson)) => has_words(lesson, heard))
+// The rows below an entry have each scrap of its authors' that's inside it, and no more.
+fn Audience.check_borrowing(self, entry: Str, authors: [Text], rows: [Str]) {
+  var at = 0
+  for author in authors.sorted() {
+    used = (@scraps.get(author) else []).filter(scrap => has_words(entry, undotted(scrap)))
+    for scrap in used.sorted_by(
+      scrap => (" {entry} ".find_bytes(" {undotted(scrap)} ") else 0, scrap.size)
+    ) {
+      (quoted, some(source)) = rows[at].cut_text(" <- ") else panic("a scrap has no credit")
+      expect quoted == "{author} overheard \"{undotted(scrap)}\""
+      (teacher, line) = @lessons[@first_lesson..].first_where(
+        ((_, line)) => source.ends_with(": {line}")
+      ) else panic("nobody taught that in this scene")
+      expect source == "{teacher}: {line}" and @ends_of(line).has(scrap)
+      expect (@sources.get(author) else []).any(lines => lines.has(line))
+      at += 1
+    }
+  }
+
+  expect not rows[at].contains("overheard")
+}
+
+fn Audience.check_scores(self, standings: Str) {
+  for standing in standings.split_text(", ") {
+    name = standing.cut(' ').0
+    expect standing == "{name} {@scores.get(name) else 0}"
   }
 }
+
+fn in_words(names: [Text]) -> Text {
+  (most, last) = names.sorted().join(",").cut_last(',')
+  if last is some(name) { "{most.replace(",", ", ")} and {name}" } else { most }
+}
+
+fn with_points(voters: [Text], points: Int) -> Text {
+  if voters.is_empty() { "nobody" } else { "{in_words(voters)} (+{points})" }
+}
+
+// ## The games that it watches
 
 // There are few words, so that lines often cross and players often write the same one.
 fn babble(edit rng: Rng, word_count: Int) -> Text {
