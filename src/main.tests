@@ -27,6 +27,68 @@ fn receive(connection: Str) -> Text { send(connection, "") }
 // Each player's connection has their name.
 fn sit(name: Str, table_name: Str = "globe") -> Text { send(name, "{name}\n{table_name}\n") }
 
+// ## Options
+
+test "a --scenes or a --time that's out of range is refused" with scenarios {
+  (option, complaint) = each(
+    ("--scenes 0", "--scenes must be 1 to 9"),
+    ("--scenes 10", "--scenes must be 1 to 9"),
+    ("--time 999ms", "--time has to be at least 1s"),
+  )
+  scenarios.run(main, autostart: false, () => {
+    result = scenarios.run_command("--listen 127.0.0.1:8090 {option}")
+    expect result.exit_code == 2 and result.stderr.contains(complaint)
+  })
+}
+
+test "any other --scraps is refused" with scenarios {
+  scenarios.run(main, autostart: false, () => {
+    result =
+      scenarios.run_command("--listen 127.0.0.1:8090 --scraps {each("6", "-1", "2.5", "few")}")
+    expect result.exit_code == 2 and result.stderr.contains("--scraps")
+  })
+}
+
+test "--scenes 9 gives nine different scenes" with scenarios {
+  with_options("--scenes 9", () => {
+    for name in ["Ann", "Bob"] { _ = sit(name) }
+    var screen = send("Ann", "/start\n")
+
+    // Nobody teaches, so there are just nine teachings and the eight pauses between them.
+    for _ in 0..17 {
+      _ = send("Bob", "/done\n")
+      screen.add(send("Ann", "/done\n"))
+    }
+
+    headings = screen.lines().filter(row => row.starts_with("=== SCENE"))
+    expect headings.map(row => Text(row.cut(':').0))
+      == List.filled_by(9, at => "=== SCENE {at + 1} OF 9")
+    expect Set.of(headings.filter_map(row => row.cut(':').1)).size == 9
+    expect screen.contains("=== CURTAIN")
+  })
+}
+
+test "a step can be as short as a second" with scenarios {
+  with_options("--time 1s", () => {
+    for name in ["Ann", "Bob"] { _ = sit(name) }
+    expect send("Ann", "/start\n").contains("Each step has a limit of 1s.\n")
+  })
+}
+
+test "--scraps sets how many each player overhears" with scenarios {
+  (option, for_teachers, for_cy) = each(("", 3, 3), ("--scraps 5", 3, 5), ("--scraps 0", 0, 0))
+  with_options(option, () => {
+    for name in ["Ann", "Bob", "Cy"] { _ = sit(name) }
+    _ = send("Ann", "/start\na1 a2 a3 a4\nb1 b2 b3 b4\nc1 c2 c3 c4\n")
+    _ = send("Bob", "d1 d2 d3 d4\ne1 e2 e3 e4\nf1 f2 f3 f4\n")
+    cys = scraps_in(send_until("Cy", "/done\n", "WRITE:"))
+    expect cys.size == for_cy and Set.of(cys.map(scrap => undotted(scrap)[0])).size == for_cy
+    for name in ["Ann", "Bob"] { expect scraps_in(receive(name)).size == for_teachers }
+  })
+}
+
+// ## Names and tables
+
 test "players see who comes and goes at their own table only" with scenarios {
   with_server(() => {
     expect receive("Ann") == "WHO TAUGHT THE PARROT\nWhat's your name?\n"
@@ -52,37 +114,74 @@ test "a bad name is asked for again, and a name is free once its player has gone
   })
 }
 
-fn leaves_by(connection: Str, typed: Str) -> Bool {
-  reply = write_bytes(connection, typed, 1s)
-  reply.bytes() == "Goodbye!\n".bytes and reply.is_closed()
-}
-
-test "/quit leaves at either opening question, but quit is a name" with scenarios {
+test "of players who ask for one name at once, just one gets it" with scenarios {
   with_server(() => {
-    _ = receive("first")
-    expect leaves_by("first", "/quit\n")
-    expect send("second", "Ann\n").contains("Which table?")
-    expect leaves_by("second", "/QUIT\n")
-    expect send("third", "quit\n").contains("Which table?")
+    replies = simulate(only: [], () => tasks.map_index(3, i => send("c{i}", "Ann\nglobe\n")))
+    expect replies.count(reply => reply.contains("Welcome")) == 1
+    expect replies.count(reply => reply.contains("already has that name")) == 2
   })
 }
 
-// These lines take Ann through each question and refusal, and then each step of a scene.
-test "/quit leaves wherever a player is, however it's typed" with scenarios {
-  lines = ["?", "Bob", "?", "globe", "Ann", "globe", "/start", "a b c d\n/done", "c b a", "/done"]
-  count = each(0..lines.size + 1)
+test "a table is the same in Turkish capitals, but ş isn't s" with scenarios {
+  (anns, bobs, present) = each(
+    ("İzmir", "izmir", "Ann, Bob"),
+    ("Işık", "ışık", "Ann, Bob"),
+    ("IŞIK", "ışık", "Ann, Bob"),
+    ("ışık", "isik", "Bob"),
+  )
   with_server(() => {
-    _ = sit("Bob")
-    _ = receive("Ann")
-    for line in lines[..count] {
-      _ = send("Bob", "/done\n")
-      _ = send("Ann", "{line}\n")
+    _ = sit("Ann", anns)
+    expect sit("Bob", bobs).contains("At the table: {present}.\n")
+  })
+}
+
+test "İpek and ipek are one player, who's shown as she first typed it" with scenarios {
+  with_server(() => {
+    for name in ["İpek", "Bob", "Cy"] { _ = sit(name) }
+    _ = send("İpek", "/start\n")
+    expect sit("ipek").contains("Someone at that table already has that name.\n")
+    _ = send("İpek", "my horse is on fire\n/quit\n")
+    screen = sit("ipek")
+    expect screen.contains("Welcome, İpek! At the table: İpek, Bob, Cy.\n")
+    expect screen.contains("TEACH: Type 2 lines")
+  })
+}
+
+// In Turkish the capital of i is İ, and the capital of ı is I, with or without an accent.
+fn in_other_cases(name: Str) -> List<Text> {
+  apart = unicode.nfd(name)
+  [
+    unicode.upper(name),
+    unicode.lower(name),
+    unicode.upper(apart.replace("i", "İ")),
+    unicode.lower(apart.replace("I\u{307}", "i").replace("I", "ı")),
+  ]
+}
+
+// A second player is only refused if both their table and their name match the first's.
+test "case never tells two names or two tables apart, in any script" with scenarios {
+  letters = every_character()
+    .filter(c => unicode.is_letter(c))
+    .map(c => "{c}")
+    .filter(letter => unicode.upper(letter) != unicode.lower(letter))
+  expect letters.size > 2000
+  with_server(() => {
+    var split = List<Text>()
+    for some_letters in letters.chunks(4) {
+      name = some_letters.join("")
+      expect send("first", "{name}\n{name}\n").contains("Welcome")
+      spellings = in_other_cases(name)
+      screen = send("second", spellings.map(other => "{other}\n{other}\n").join(""))
+      if screen.count("already has that name") != spellings.size { split.push(name) }
+      for connection in ["first", "second"] { _ = send(connection, "/quit\n") }
+      for connection in ["first", "second"] { close(connection) }
     }
 
-    expect leaves_by("Ann", each("/quit\n", "/QUIT\r\n", " /Quit\t\u{a0}\n", "/quit\nCy\nglobe\n"))
-    expect not receive("Bob").contains("Cy sits down")
+    expect split == []
   })
 }
+
+// ## Seats
 
 test "a table seats ten" with scenarios {
   with_server(() => {
@@ -91,11 +190,80 @@ test "a table seats ten" with scenarios {
   })
 }
 
-test "of players who ask for one name at once, just one gets it" with scenarios {
+test "names that only sat down and left fill a table until its game ends" with scenarios {
+  with_options("--scenes 1", () => {
+    for name in ["Ann", "Bob"] { _ = sit(name) }
+    _ = send("Ann", "/start\n")
+    for i in 0..8 {
+      expect send("p{i}", "p{i}\nglobe\n/quit\n").contains("Welcome")
+    }
+
+    expect sit("Cy").contains("All 10 seats at that table are taken.\n")
+
+    _ = send("Ann", "/done\n")
+    expect send("Bob", "/done\n").contains("=== CURTAIN")
+    expect sit("Cy").contains("At the table: Ann, Bob, Cy.\n")
+  })
+}
+
+test "a dropped connection keeps its seat, until the table's last player goes" with scenarios {
   with_server(() => {
-    replies = simulate(only: [], () => tasks.map_index(3, i => send("c{i}", "Ann\nglobe\n")))
-    expect replies.count(reply => reply.contains("Welcome")) == 1
-    expect replies.count(reply => reply.contains("already has that name")) == 2
+    for name in ["Ann", "Bob"] { _ = sit(name) }
+    _ = send("Ann", "/start\nmy horse is on fire\n")
+    close("Ann")
+    wait(1s)
+    expect send("again", "ANN\nglobe\n").contains("TEACH: Type 2 lines")
+    expect send("again", "the soup is getting cold\n").contains("(2 of 3)")
+
+    for connection in ["again", "Bob"] { close(connection) }
+    wait(1s)
+    expect sit("Ann").ends_with("At the table: Ann.\nWhen everyone is here, type /start.\n")
+    expect send("Ann", "/words\n") == "The parrot doesn't know any words yet.\n"
+  })
+}
+
+// Returns what a player types to vote for a line.
+fn vote_on(ballot: Str, line: Str) -> Text {
+  row = ballot.lines().first_where(row => row.contains(". {line}")) else panic("it isn't there")
+  "{row.cut('.').0.trim()}\n"
+}
+
+test "whoever takes a seat during the vote can't see its entry or change its vote" with scenarios {
+  with_server(() => {
+    for name in ["Ann", "Bob", "Cy"] { _ = sit(name) }
+    _ = send("Ann", "/start\nmy horse is on fire\n/done\n")
+    _ = send("Bob", "the soup is getting cold\n/done\n")
+    _ = send("Cy", "/done\n")
+    _ = send("Ann", "my soup is cold\n")
+    _ = send("Bob", "the horse is cold\n")
+    ballot = send("Cy", "/done\n")
+    expect send("Bob", "{vote_on(ballot, "the soup is on fire")}/quit\n").contains("You voted for")
+
+    screen = send("thief", "Bob\nglobe\n")
+    expect screen.contains(". the horse is cold\n") and not screen.contains("(yours)")
+    answers = ["my soup is cold", "the horse is cold", "my horse is getting cold"].map(
+      line => send("thief", vote_on(ballot, line))
+    )
+    expect answers.all(answer => answer == answers[0]) and screen.ends_with(answers[0])
+    expect screen.ends_with(
+      "You're only watching until this scene ends. Anything you handed in still counts.\n"
+    )
+
+    _ = send("Ann", "/done\n")
+    expect send("Cy", "/done\n").contains("SCORES: Bob 2, Ann 0, Cy 0\n")
+  })
+}
+
+// ## Lines that are refused
+
+test "a line can have 256 bytes, and a longer one isn't taught" with scenarios {
+  with_server(() => {
+    for name in ["Ann", "Bob"] { _ = sit(name) }
+    _ = send("Ann", "/start\n")
+    longest = "a b c {"d".repeat(250)}"
+    expect send("Ann", "{longest}\n") == "Squawk! \"{longest}\" (1 of 3)\n"
+    expect send("Ann", "{longest}d\n") == "That line is too long.\n"
+    expect send("Ann", "e f g h\n") == "Squawk! \"e f g h\" (2 of 3)\n"
   })
 }
 
@@ -131,27 +299,20 @@ test "a line is garbled just if it has a control code other than a tab" with sce
   })
 }
 
-test "a shutdown tells the players, and doesn't wait for them" with scenarios {
-  with_server(() => {
-    _ = sit("Ann")
-    since = checkpoint()
-    send_sigterm()
-    expect since.exit_codes() == [0]
-    elapsed_ms = checkpoint().at - since.at
-    expect elapsed_ms < 1000
-    expect receive("Ann") == "The theater is closing. Goodbye!\n"
-  })
-}
+// ## Playing together
 
-test "a game that everyone ignores runs out by itself, and can be started again" with scenarios {
+test "a player's lines reach nobody else, even a namesake at another table" with scenarios {
   with_server(() => {
     for name in ["Ann", "Bob"] { _ = sit(name) }
-    expect send("Ann", "/start\n").contains("Each step has a limit of 180s.")
-    wait(165s)
-    expect receive("Ann") == "Hurry! 20 seconds left.\n"
-    wait(13m)
-    expect receive("Ann").contains("=== CURTAIN")
-    expect send("Ann", "/start\n").contains("SCENE 1 OF 3")
+    _ = send("namesake", "Ann\nrose\n")
+    _ = send("Ann", "/start\n")
+    _ = receive("Bob")
+    expect send("Ann", "my horse is on fire\n/done\n").contains("my horse is on fire")
+    expect receive("Bob") == "Ann is done. Waiting for Bob.\n"
+    expect send("Bob", "/done\n").contains("WRITE")
+    expect send("Ann", "my fire is horse\n").contains("my fire is horse")
+    expect receive("Bob") == "Ann is done. Waiting for Bob.\n"
+    expect receive("namesake") == ""
   })
 }
 
@@ -198,6 +359,66 @@ test "an /undo that races the last /done either holds the teaching open, or is t
       == "The parrot knows these words:\n  a  b  c  d  e  f  g  h{if is_in_time { "" } else { "  i  j  k  l" }}\n"
   })
 }
+
+// ## The clock
+
+// The server looks at its clocks twice a second.
+fn is_about(elapsed: Duration, expected: Duration) -> Bool {
+  expected <= elapsed <= expected + 750ms
+}
+
+test "players are warned 20 seconds before the end of a step, if it's longer than that"
+    with scenarios {
+  time = each(20s, 21s)
+  with_options("--time {time}", () => {
+    for name in ["Ann", "Bob"] { _ = sit(name) }
+    start = Clock.monotonic()
+    _ = send("Ann", "/start\n")
+    _ = receive("Bob")
+    if time == 21s {
+      expect send_until("Ann", "", "\n") == "Hurry! 20 seconds left.\n"
+      expect is_about(Clock.monotonic() - start, 1s)
+      expect receive("Bob") == "Hurry! 20 seconds left.\n"
+    }
+
+    expect send_until("Ann", "", "\n").starts_with("Time's up!\n")
+    expect is_about(Clock.monotonic() - start, time)
+    expect receive("Bob").starts_with("Time's up!\n")
+  })
+}
+
+test "a game that everyone ignores runs out by itself, and can be started again" with scenarios {
+  with_server(() => {
+    for name in ["Ann", "Bob"] { _ = sit(name) }
+    expect send("Ann", "/start\n").contains("Each step has a limit of 180s.")
+    wait(165s)
+    expect receive("Ann") == "Hurry! 20 seconds left.\n"
+    wait(13m)
+    expect receive("Ann").contains("=== CURTAIN")
+    expect send("Ann", "/start\n").contains("SCENE 1 OF 3")
+  })
+}
+
+test "each table's clock is its own, and chatter doesn't put it off" with scenarios {
+  with_server(() => {
+    for name in ["Ann", "Bob"] { _ = sit(name) }
+    for name in ["Cy", "Di"] { _ = sit(name, "rose") }
+    _ = send("Ann", "/start\n")
+    wait(90s)
+    _ = send("Cy", "/start\n")
+    _ = send("Bob", "\n/help\ntoo short\n/quit\n")
+    _ = send("again", "Bob\nglobe\n")
+    wait(80s)
+    expect not receive("Ann").contains("Time's up!")
+    wait(10s)
+    expect receive("Ann").starts_with("Time's up!")
+    expect receive("Cy") == ""
+    wait(90s)
+    expect receive("Cy").contains("Time's up!")
+  })
+}
+
+// ## Slow readers and floods
 
 test "a player who stops reading doesn't hold up the others" with scenarios {
   with_server(() => {
@@ -299,85 +520,37 @@ test "a flood slows nobody who plays at a human pace, and none of their notices 
   })
 }
 
-test "a player's lines reach nobody else, even a namesake at another table" with scenarios {
+// ## The end of a connection
+
+fn leaves_by(connection: Str, typed: Str) -> Bool {
+  reply = write_bytes(connection, typed, 1s)
+  reply.bytes() == "Goodbye!\n".bytes and reply.is_closed()
+}
+
+test "/quit leaves at either opening question, but quit is a name" with scenarios {
   with_server(() => {
-    for name in ["Ann", "Bob"] { _ = sit(name) }
-    _ = send("namesake", "Ann\nrose\n")
-    _ = send("Ann", "/start\n")
-    _ = receive("Bob")
-    expect send("Ann", "my horse is on fire\n/done\n").contains("my horse is on fire")
-    expect receive("Bob") == "Ann is done. Waiting for Bob.\n"
-    expect send("Bob", "/done\n").contains("WRITE")
-    expect send("Ann", "my fire is horse\n").contains("my fire is horse")
-    expect receive("Bob") == "Ann is done. Waiting for Bob.\n"
-    expect receive("namesake") == ""
+    _ = receive("first")
+    expect leaves_by("first", "/quit\n")
+    expect send("second", "Ann\n").contains("Which table?")
+    expect leaves_by("second", "/QUIT\n")
+    expect send("third", "quit\n").contains("Which table?")
   })
 }
 
-test "a dropped connection keeps its seat, until the table's last player goes" with scenarios {
+// These lines take Ann through each question and refusal, and then each step of a scene.
+test "/quit leaves wherever a player is, however it's typed" with scenarios {
+  lines = ["?", "Bob", "?", "globe", "Ann", "globe", "/start", "a b c d\n/done", "c b a", "/done"]
+  count = each(0..lines.size + 1)
   with_server(() => {
-    for name in ["Ann", "Bob"] { _ = sit(name) }
-    _ = send("Ann", "/start\nmy horse is on fire\n")
-    close("Ann")
-    wait(1s)
-    expect send("again", "ANN\nglobe\n").contains("TEACH: Type 2 lines")
-    expect send("again", "the soup is getting cold\n").contains("(2 of 3)")
+    _ = sit("Bob")
+    _ = receive("Ann")
+    for line in lines[..count] {
+      _ = send("Bob", "/done\n")
+      _ = send("Ann", "{line}\n")
+    }
 
-    for connection in ["again", "Bob"] { close(connection) }
-    wait(1s)
-    expect sit("Ann").ends_with("At the table: Ann.\nWhen everyone is here, type /start.\n")
-    expect send("Ann", "/words\n") == "The parrot doesn't know any words yet.\n"
-  })
-}
-
-// Returns what a player types to vote for a line.
-fn vote_on(ballot: Str, line: Str) -> Text {
-  row = ballot.lines().first_where(row => row.contains(". {line}")) else panic("it isn't there")
-  "{row.cut('.').0.trim()}\n"
-}
-
-test "whoever takes a seat during the vote can't see its entry or change its vote" with scenarios {
-  with_server(() => {
-    for name in ["Ann", "Bob", "Cy"] { _ = sit(name) }
-    _ = send("Ann", "/start\nmy horse is on fire\n/done\n")
-    _ = send("Bob", "the soup is getting cold\n/done\n")
-    _ = send("Cy", "/done\n")
-    _ = send("Ann", "my soup is cold\n")
-    _ = send("Bob", "the horse is cold\n")
-    ballot = send("Cy", "/done\n")
-    expect send("Bob", "{vote_on(ballot, "the soup is on fire")}/quit\n").contains("You voted for")
-
-    screen = send("thief", "Bob\nglobe\n")
-    expect screen.contains(". the horse is cold\n") and not screen.contains("(yours)")
-    answers = ["my soup is cold", "the horse is cold", "my horse is getting cold"].map(
-      line => send("thief", vote_on(ballot, line))
-    )
-    expect answers.all(answer => answer == answers[0]) and screen.ends_with(answers[0])
-    expect screen.ends_with(
-      "You're only watching until this scene ends. Anything you handed in still counts.\n"
-    )
-
-    _ = send("Ann", "/done\n")
-    expect send("Cy", "/done\n").contains("SCORES: Bob 2, Ann 0, Cy 0\n")
-  })
-}
-
-test "each table's clock is its own, and chatter doesn't put it off" with scenarios {
-  with_server(() => {
-    for name in ["Ann", "Bob"] { _ = sit(name) }
-    for name in ["Cy", "Di"] { _ = sit(name, "rose") }
-    _ = send("Ann", "/start\n")
-    wait(90s)
-    _ = send("Cy", "/start\n")
-    _ = send("Bob", "\n/help\ntoo short\n/quit\n")
-    _ = send("again", "Bob\nglobe\n")
-    wait(80s)
-    expect not receive("Ann").contains("Time's up!")
-    wait(10s)
-    expect receive("Ann").starts_with("Time's up!")
-    expect receive("Cy") == ""
-    wait(90s)
-    expect receive("Cy").contains("Time's up!")
+    expect leaves_by("Ann", each("/quit\n", "/QUIT\r\n", " /Quit\t\u{a0}\n", "/quit\nCy\nglobe\n"))
+    expect not receive("Bob").contains("Cy sits down")
   })
 }
 
@@ -394,171 +567,14 @@ test "silence or a long line ends a connection only before it's seated" with sce
   })
 }
 
-test "--scraps sets how many each player overhears" with scenarios {
-  (option, for_teachers, for_cy) = each(("", 3, 3), ("--scraps 5", 3, 5), ("--scraps 0", 0, 0))
-  with_options(option, () => {
-    for name in ["Ann", "Bob", "Cy"] { _ = sit(name) }
-    _ = send("Ann", "/start\na1 a2 a3 a4\nb1 b2 b3 b4\nc1 c2 c3 c4\n")
-    _ = send("Bob", "d1 d2 d3 d4\ne1 e2 e3 e4\nf1 f2 f3 f4\n")
-    cys = scraps_in(send_until("Cy", "/done\n", "WRITE:"))
-    expect cys.size == for_cy and Set.of(cys.map(scrap => undotted(scrap)[0])).size == for_cy
-    for name in ["Ann", "Bob"] { expect scraps_in(receive(name)).size == for_teachers }
-  })
-}
-
-test "any other --scraps is refused" with scenarios {
-  scenarios.run(main, autostart: false, () => {
-    result =
-      scenarios.run_command("--listen 127.0.0.1:8090 --scraps {each("6", "-1", "2.5", "few")}")
-    expect result.exit_code == 2 and result.stderr.contains("--scraps")
-  })
-}
-
-test "a table is the same in Turkish capitals, but ş isn't s" with scenarios {
-  (anns, bobs, present) = each(
-    ("İzmir", "izmir", "Ann, Bob"),
-    ("Işık", "ışık", "Ann, Bob"),
-    ("IŞIK", "ışık", "Ann, Bob"),
-    ("ışık", "isik", "Bob"),
-  )
+test "a shutdown tells the players, and doesn't wait for them" with scenarios {
   with_server(() => {
-    _ = sit("Ann", anns)
-    expect sit("Bob", bobs).contains("At the table: {present}.\n")
-  })
-}
-
-test "İpek and ipek are one player, who's shown as she first typed it" with scenarios {
-  with_server(() => {
-    for name in ["İpek", "Bob", "Cy"] { _ = sit(name) }
-    _ = send("İpek", "/start\n")
-    expect sit("ipek").contains("Someone at that table already has that name.\n")
-    _ = send("İpek", "my horse is on fire\n/quit\n")
-    screen = sit("ipek")
-    expect screen.contains("Welcome, İpek! At the table: İpek, Bob, Cy.\n")
-    expect screen.contains("TEACH: Type 2 lines")
-  })
-}
-
-// In Turkish the capital of i is İ, and the capital of ı is I, with or without an accent.
-fn in_other_cases(name: Str) -> List<Text> {
-  apart = unicode.nfd(name)
-  [
-    unicode.upper(name),
-    unicode.lower(name),
-    unicode.upper(apart.replace("i", "İ")),
-    unicode.lower(apart.replace("I\u{307}", "i").replace("I", "ı")),
-  ]
-}
-
-// A second player is only refused if both their table and their name match the first's.
-test "case never tells two names or two tables apart, in any script" with scenarios {
-  letters = every_character()
-    .filter(c => unicode.is_letter(c))
-    .map(c => "{c}")
-    .filter(letter => unicode.upper(letter) != unicode.lower(letter))
-  expect letters.size > 2000
-  with_server(() => {
-    var split = List<Text>()
-    for some_letters in letters.chunks(4) {
-      name = some_letters.join("")
-      expect send("first", "{name}\n{name}\n").contains("Welcome")
-      spellings = in_other_cases(name)
-      screen = send("second", spellings.map(other => "{other}\n{other}\n").join(""))
-      if screen.count("already has that name") != spellings.size { split.push(name) }
-      for connection in ["first", "second"] { _ = send(connection, "/quit\n") }
-      for connection in ["first", "second"] { close(connection) }
-    }
-
-    expect split == []
-  })
-}
-
-test "a --scenes or a --time that's out of range is refused" with scenarios {
-  (option, complaint) = each(
-    ("--scenes 0", "--scenes must be 1 to 9"),
-    ("--scenes 10", "--scenes must be 1 to 9"),
-    ("--time 999ms", "--time has to be at least 1s"),
-  )
-  scenarios.run(main, autostart: false, () => {
-    result = scenarios.run_command("--listen 127.0.0.1:8090 {option}")
-    expect result.exit_code == 2 and result.stderr.contains(complaint)
-  })
-}
-
-test "a step can be as short as a second" with scenarios {
-  with_options("--time 1s", () => {
-    for name in ["Ann", "Bob"] { _ = sit(name) }
-    expect send("Ann", "/start\n").contains("Each step has a limit of 1s.\n")
-  })
-}
-
-test "--scenes 9 gives nine different scenes" with scenarios {
-  with_options("--scenes 9", () => {
-    for name in ["Ann", "Bob"] { _ = sit(name) }
-    var screen = send("Ann", "/start\n")
-
-    // Nobody teaches, so there are just nine teachings and the eight pauses between them.
-    for _ in 0..17 {
-      _ = send("Bob", "/done\n")
-      screen.add(send("Ann", "/done\n"))
-    }
-
-    headings = screen.lines().filter(row => row.starts_with("=== SCENE"))
-    expect headings.map(row => Text(row.cut(':').0))
-      == List.filled_by(9, at => "=== SCENE {at + 1} OF 9")
-    expect Set.of(headings.filter_map(row => row.cut(':').1)).size == 9
-    expect screen.contains("=== CURTAIN")
-  })
-}
-
-// The server looks at its clocks twice a second.
-fn is_about(elapsed: Duration, expected: Duration) -> Bool {
-  expected <= elapsed <= expected + 750ms
-}
-
-test "players are warned 20 seconds before the end of a step, if it's longer than that"
-    with scenarios {
-  time = each(20s, 21s)
-  with_options("--time {time}", () => {
-    for name in ["Ann", "Bob"] { _ = sit(name) }
-    start = Clock.monotonic()
-    _ = send("Ann", "/start\n")
-    _ = receive("Bob")
-    if time == 21s {
-      expect send_until("Ann", "", "\n") == "Hurry! 20 seconds left.\n"
-      expect is_about(Clock.monotonic() - start, 1s)
-      expect receive("Bob") == "Hurry! 20 seconds left.\n"
-    }
-
-    expect send_until("Ann", "", "\n").starts_with("Time's up!\n")
-    expect is_about(Clock.monotonic() - start, time)
-    expect receive("Bob").starts_with("Time's up!\n")
-  })
-}
-
-test "a line can have 256 bytes, and a longer one isn't taught" with scenarios {
-  with_server(() => {
-    for name in ["Ann", "Bob"] { _ = sit(name) }
-    _ = send("Ann", "/start\n")
-    longest = "a b c {"d".repeat(250)}"
-    expect send("Ann", "{longest}\n") == "Squawk! \"{longest}\" (1 of 3)\n"
-    expect send("Ann", "{longest}d\n") == "That line is too long.\n"
-    expect send("Ann", "e f g h\n") == "Squawk! \"e f g h\" (2 of 3)\n"
-  })
-}
-
-test "names that only sat down and left fill a table until its game ends" with scenarios {
-  with_options("--scenes 1", () => {
-    for name in ["Ann", "Bob"] { _ = sit(name) }
-    _ = send("Ann", "/start\n")
-    for i in 0..8 {
-      expect send("p{i}", "p{i}\nglobe\n/quit\n").contains("Welcome")
-    }
-
-    expect sit("Cy").contains("All 10 seats at that table are taken.\n")
-
-    _ = send("Ann", "/done\n")
-    expect send("Bob", "/done\n").contains("=== CURTAIN")
-    expect sit("Cy").contains("At the table: Ann, Bob, Cy.\n")
+    _ = sit("Ann")
+    since = checkpoint()
+    send_sigterm()
+    expect since.exit_codes() == [0]
+    elapsed_ms = checkpoint().at - since.at
+    expect elapsed_ms < 1000
+    expect receive("Ann") == "The theater is closing. Goodbye!\n"
   })
 }
