@@ -1,4 +1,5 @@
 // Handles one connection: it seats the player, and then passes lines between them and their table.
+// It pauses if the player is flooding the table, which floods.stet explains.
 import net
 import shared_state
 import sockets { Sockets }
@@ -6,16 +7,13 @@ import tasks
 import unicode
 import server/listener { Connection }
 import ./commands { parse_command }
+import ./floods { Throttle }
 import ./game { max_players }
 import ./names { name_key, parse_name }
 import ./screens
 import ./theater { Guest, Shared }
 
 const max_line_size = 256
-
-// In a flood, each seat gets one notice out in this time. A notice is under 1 KB, so nine seats
-// together send less than half of what a player can read at 1 Mbit/s.
-const flood_pause = 200ms
 
 pub const options: listener.Options = listener.Options {
   idle_timeout: 5m,  // This only applies until the player is seated.
@@ -25,18 +23,10 @@ pub const options: listener.Options = listener.Options {
 }
 
 // However the connection ends, even in a panic, this is dropped and the table hears of it.
-unique type Presence { guest: Guest, last_pause: MonotonicTime } cleanup leave(guest)
+unique type Presence { guest: Guest, throttle: Throttle } cleanup leave(guest)
 
 fn leave(guest: Guest) {
   shared_state.change(Shared, (theater, tx) => theater.leave(edit tx, guest))
-}
-
-// A flooder waits in their seat, before anything that could end the connection. Otherwise they
-// could skip the wait by hanging up, and sit down again.
-fn Presence.slow_down(edit self, edit connection: Connection) {
-  _ = tasks.sleep(max(@last_pause + flood_pause - Clock.monotonic(), 0s))
-  @last_pause = Clock.monotonic()
-  connection.flush()
 }
 
 pub fn handle_connection(edit connection: Connection) {
@@ -58,7 +48,7 @@ fn converse(edit connection: Connection) {
     if is_quit(typed) { return connection.send(screens.goodbye) }
     command = parse_command(typed)
     traffic = shared_state.change(Shared, (theater, tx) => theater.act(edit tx, guest, command))
-    if traffic is :flood { presence.slow_down(edit connection) }
+    presence.throttle.pause_if_flooding(traffic, edit connection)
   }
 }
 
@@ -105,8 +95,8 @@ fn take_seat(edit connection: Connection) -> Presence? {
       continue
     }
 
-    var presence = Presence { guest, last_pause: Clock.monotonic() }
-    if traffic is :flood { presence.slow_down(edit connection) }
+    var presence = Presence { guest, throttle: Throttle() }
+    presence.throttle.pause_if_flooding(traffic, edit connection)
     return presence
   }
 }

@@ -1,17 +1,15 @@
 // What all connections share: each table's game, and the text that each player has yet to be sent.
-// A change runs on a draft, so if it fails or panics, the other tables carry on.
-import rate_limit { Bucket, BucketLimit }
+// A change runs on a draft, so if it fails or panics, the other tables carry on. Sitting down and
+// commands are charged to the table's allowance of notices, which floods.stet explains.
 import shared_state { SharedState, Table, Tx, Visitor }
 import tasks
 import ./commands { Command }
+import ./floods { Allowances, Traffic }
 import ./game { Game, Message, SeatRefusal, Settings }
 import ./screens
 
 const max_outbox_size = 256 << 10  // A player who falls further behind than this is disconnected.
 const output_added = tasks.Notify.new()
-
-// How many bytes of notices a player may be sent because of the others, before that's a flood.
-const notice_limit = BucketLimit { n: 1 << 10, per: 1s, burst: 16 << 10 }
 
 pub shared port Shared = SharedState<Theater>
 
@@ -20,13 +18,10 @@ pub data Guest { table_name: Text, name: Text }
 // If `is_last` is set, the connection ends after this text.
 pub data Outbox { text: Text = "", is_last: Bool = false }
 
-// Whether the notices that a player has just caused took their table over `notice_limit`.
-pub type Traffic = normal | flood
-
 pub type Theater {
   settings: Settings,
   games: Table<Text, Game> = Table(),
-  allowances: Table<Text, Bucket> = Table(),  // what each table has left of `notice_limit`
+  allowances: Allowances = Allowances(),
   outboxes: Table<Guest, Outbox> = Table(),
 }
 
@@ -50,9 +45,10 @@ pub fn Theater.join(edit self, edit tx: Tx, table_name: Str, name: Str) -> (Gues
     fails SeatRefusal {
   edit game = @games.get_or_insert(table_name, Game(@settings, Random.bytes(8).load_le64(0)))
   guest = Guest { table_name, name: game.join(name) }
+  messages = game.take_messages()
   @outboxes.put(guest, Outbox {})
-  messages = @deliver(edit tx, table_name)
-  (guest, @count_notices(guest, messages))
+  @deliver(edit tx, table_name, messages)
+  (guest, @allowances.charge(table_name, guest.name, messages))
 }
 
 pub fn Theater.act(edit self, edit tx: Tx, guest: Guest, command: Command) -> Traffic {
@@ -60,37 +56,29 @@ pub fn Theater.act(edit self, edit tx: Tx, guest: Guest, command: Command) -> Tr
   steps_left = game.steps_left()
   game.act(guest.name, command, Clock.monotonic())
   is_same_step = game.steps_left() == steps_left
-  messages = @deliver(edit tx, guest.table_name)
-  if is_same_step { return @count_notices(guest, messages) }
+  messages = game.take_messages()
+  @deliver(edit tx, guest.table_name, messages)
+  if is_same_step {
+    return @allowances.charge(guest.table_name, guest.name, messages)
+  }
 
   // Nobody can be flooded with new steps, since the game soon waits for them. So a step's screens
-  // aren't counted, and it starts with a full allowance.
-  @allowances.remove(guest.table_name)
+  // aren't charged, and it starts with a full allowance.
+  @allowances.reset(guest.table_name)
   :normal
 }
 
-fn Theater.count_notices(edit self, sender: Guest, messages: [Message]) -> Traffic {
-  var sizes = Map<Str, Int>()
-  for message in messages {
-    if message.to != sender.name { sizes.get_or_insert(message.to, 0) += message.text.size + 1 }
-  }
-
-  size = sizes.values().max() else return :normal
-  now = Clock.monotonic()
-  edit allowance = @allowances.get_or_insert(sender.table_name, Bucket.full(notice_limit, now))
-  decision = allowance.try_take_many(notice_limit, now, size) catch _ { return :flood }
-  if decision is :allowed { :normal } else { :flood }
-}
-
-// The last player to leave a table closes it. This notice isn't counted, since it can only come
+// The last player to leave a table closes it. This notice isn't charged, since it can only come
 // once for each longer one from `join`.
 pub fn Theater.leave(edit self, edit tx: Tx, guest: Guest) {
-  @games.at_to_edit(guest.table_name).leave(guest.name, Clock.monotonic())
+  edit game = @games.at_to_edit(guest.table_name)
+  game.leave(guest.name, Clock.monotonic())
+  messages = game.take_messages()
   @outboxes.remove(guest)
-  _ = @deliver(edit tx, guest.table_name)
+  @deliver(edit tx, guest.table_name, messages)
   if @games.at(guest.table_name).is_deserted() {
     @games.remove(guest.table_name)
-    @allowances.remove(guest.table_name)
+    @allowances.reset(guest.table_name)
   }
 }
 
@@ -115,7 +103,8 @@ pub fn keep_time() {
 fn Theater.tick(edit self, edit tx: Tx, table_name: Str) {
   edit game = @games.get_to_edit(table_name) else return  // Its last player has just left.
   game.tick(Clock.monotonic())
-  _ = @deliver(edit tx, table_name)
+  messages = game.take_messages()
+  @deliver(edit tx, table_name, messages)
 }
 
 pub fn Theater.has_output(self, guest: Guest) -> Bool { @outboxes.at(guest).text != "" }
@@ -124,16 +113,13 @@ pub fn Theater.take_outbox(edit self, guest: Guest) -> Outbox {
   replace(edit @outboxes.at_to_edit(guest), Outbox {})
 }
 
-// Puts what a table has to say in its players' outboxes, and returns it.
-fn Theater.deliver(edit self, edit tx: Tx, table_name: Str) -> List<Message> {
-  messages = @games.at_to_edit(table_name).take_messages()
+// Puts what a table has to say in its players' outboxes.
+fn Theater.deliver(edit self, edit tx: Tx, table_name: Str, messages: [Message]) {
   for message in messages {
     guest = Guest { table_name, name: message.to }
     @outboxes.at_to_edit(guest).add_line(message.text)
     tx.wake_all(guest.doorbell())
   }
-
-  messages
 }
 
 fn Outbox.add_line(edit self, line: Str) {

@@ -41,5 +41,5 @@ test "a flood is counted against its own table, and only for what the others are
   _ = theater.seat_ten(edit tx, "rose")
 
   for guest in guests { theater.leave(edit tx, guest) }
-  expect theater.allowances.keys() == ["rose"]
+  expect theater.allowances.by_table.keys() == ["rose"]
 }
