@@ -328,7 +328,7 @@ test "every reveal keeps the rules, however the players behave" {
       present.swap_remove(name)
       game.leave(name, now)
     } else if present.has("Ann") {
-      game.act(name, parse_command(typed), now)
+      _ = game.act(name, parse_command(typed), now)
       if typed == "/undo" { undo_answer = audience.undo(name) }
     }
 

@@ -112,15 +112,3 @@ pub fn Game.new(settings: Settings, seed: i128) -> Game {
 
   Game { settings, rng: random.new(seed) }
 }
-
-// The most steps that this game can still take, counting the one that it's in.
-pub fn Game.steps_left(self) -> Int {
-  later_scenes = max(@program.size - @scene_number, 0)
-  match @step {
-    :lobby => 0
-    :teaching => 4 * later_scenes + 3
-    :writing(_) => 4 * later_scenes + 2
-    :voting(_) => 4 * later_scenes + 1
-    :between_scenes => 4 * max(later_scenes, 1)
-  }
-}

@@ -16,7 +16,7 @@ fn words_in(screen: Str) -> Text {
 
 // Has a player type some lines, and returns what everyone is told in response.
 fn Game.type_in(edit self, name: Str, typed: Str) -> List<Message> {
-  for line in typed.split('\n') { @act(name, parse_command(line), Clock.monotonic()) }
+  for line in typed.split('\n') { _ = @act(name, parse_command(line), Clock.monotonic()) }
   @take_messages()
 }
 

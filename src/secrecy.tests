@@ -27,7 +27,7 @@ fn Worlds.new(seed: Int, scrap_count: ScrapCount) -> Worlds {
     _ = game.join(name) catch _ { panic("a seat was refused") }
   }
 
-  game.act("Zed", :start, Clock.monotonic())
+  _ = game.act("Zed", :start, Clock.monotonic())
   Worlds { games: [game, game], scrap_count, rng: random.stream(seed, 1), now: Clock.monotonic() }
 }
 
@@ -59,8 +59,8 @@ fn is_ballot_row(row: Str) -> Bool { row.cut('.').0.trim().to_int() is not none 
 // A player types one thing in the first world, and another in the second. Ann then asks for the
 // word list.
 fn Worlds.type_in(edit self, name: Str, first: Str, second: Str) {
-  for at, typed in [first, second] { @games[at].act(name, parse_command(typed), @now) }
-  for edit game in @games { game.act("Ann", :words, @now) }
+  for at, typed in [first, second] { _ = @games[at].act(name, parse_command(typed), @now) }
+  for edit game in @games { _ = game.act("Ann", :words, @now) }
   _ = @compare()
   for _ in 0..@rng.below(3) { @fidget() }
 }
@@ -75,7 +75,7 @@ fn Worlds.fidget(edit self) {
       game.leave(name, @now)
       _ = game.join(name) catch _ { panic("a seat wasn't held") }
     } else {
-      game.act(name, parse_command(typed), @now)
+      _ = game.act(name, parse_command(typed), @now)
     }
   }
 
@@ -92,7 +92,7 @@ fn Worlds.end_step(edit self) -> Text {
     for edit game in @games { game.tick(@now) }
   } else {
     for name in ["Ann"] + others + ["Zed"] {
-      for edit game in @games { game.act(name, :done, @now) }
+      for edit game in @games { _ = game.act(name, :done, @now) }
     }
   }
 
@@ -178,7 +178,7 @@ fn Worlds.write(edit self, scene: Int, is_secret: Bool) {
 
 // Reads a player's ballot, and returns the numbers that they can vote for.
 fn choices(take game: Game, name: Str, now: MonotonicTime) -> List<Text> {
-  game.act(name, :blank, now)
+  _ = game.act(name, :blank, now)
   rows = game.take_messages()[0].text.lines()
   rows
     .filter(row => is_ballot_row(row) and not row.ends_with("(yours)"))
@@ -234,11 +234,11 @@ test "before the reveal, nothing tells whoever takes Ann's seat what it handed i
   if not leaves_while_writing { worlds.now += 60s }
   later = worlds.now
   for edit game in worlds.games {
-    for at, typed in deal(edit rng, lines) { game.act(others[at], parse_command(typed), now) }
-    game.act("Ann", parse_command(rng.choice(lines + ["/done", ""]) else ""), now)
+    for at, typed in deal(edit rng, lines) { _ = game.act(others[at], parse_command(typed), now) }
+    _ = game.act("Ann", parse_command(rng.choice(lines + ["/done", ""]) else ""), now)
     if not leaves_while_writing {
       game.tick(later)
-      game.act("Ann", parse_command(rng.choice(["1", "2", "3", "/done", ""]) else ""), later)
+      _ = game.act("Ann", parse_command(rng.choice(["1", "2", "3", "/done", ""]) else ""), later)
     }
 
     game.leave("Ann", later)
@@ -258,7 +258,10 @@ test "nothing tells whoever takes Ann's seat during the teaching what it taught"
   count = each(1..4)
   now = worlds.now
   for edit game in worlds.games {
-    for _ in 0..count { game.act("Ann", :say(some_lesson(edit rng, 0, false)), now) }
+    for _ in 0..count {
+      _ = game.act("Ann", :say(some_lesson(edit rng, 0, false)), now)
+    }
+
     game.leave("Ann", now)
     _ = game.take_messages()
     _ = game.join("Ann")

@@ -53,12 +53,10 @@ pub fn Theater.join(edit self, edit tx: Tx, table_name: Str, name: Str) -> (Gues
 
 pub fn Theater.act(edit self, edit tx: Tx, guest: Guest, command: Command) -> Traffic {
   edit game = @games.at_to_edit(guest.table_name)
-  steps_left = game.steps_left()
-  game.act(guest.name, command, Clock.monotonic())
-  is_same_step = game.steps_left() == steps_left
+  progress = game.act(guest.name, command, Clock.monotonic())
   messages = game.take_messages()
   @deliver(edit tx, guest.table_name, messages)
-  if is_same_step {
+  if progress is :same_step {
     return @allowances.charge(guest.table_name, guest.name, messages)
   }
 

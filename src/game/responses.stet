@@ -1,7 +1,12 @@
 // How the game responds to a player's command. /undo has a part of its own.
 part of game
 
-pub fn Game.act(edit self, name: Str, command: Command, now: MonotonicTime) {
+// Whether a command has taken the table to another step, as by starting a game or ending a vote.
+pub type Progress = same_step | new_step
+
+pub fn Game.act(edit self, name: Str, command: Command, now: MonotonicTime) -> Progress {
+  claim (result is :same_step) == (@steps_left() == (old self).steps_left())
+
   // A lesson is a line that its teacher typed while teaching, in this game, and hasn't taken back.
   claim if old @step is :lobby and @step is not :lobby {
     @parrot.lessons.is_empty() and @parrot.performed.is_empty()
@@ -49,9 +54,12 @@ pub fn Game.act(edit self, name: Str, command: Command, now: MonotonicTime) {
     }
   }
 
+  was_in_lobby = @step is :lobby
   @respond(name, command)
   prove if old @step is :lobby and @step is not :lobby { @awaits_someone() }
+  is_new_step = if was_in_lobby { @step is not :lobby } else { @is_step_over() }
   @advance(now)
+  if is_new_step { :new_step } else { :same_step }
 }
 
 // Takes a command, but leaves it to `advance` to end the step.

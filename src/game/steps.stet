@@ -33,6 +33,12 @@ fn Game.start(edit self, name: Str) {
 
 // ## From one step to the next
 
+fn Game.is_step_over(self) -> Bool {
+  claim result == (@step is not :lobby and not @awaits_someone())
+
+  @step is not :lobby and not @seats.any(seat => seat.is_awaited())
+}
+
 // Ends each step that has nobody left to wait for, and starts the clock on a new one.
 fn Game.advance(edit self, now: MonotonicTime) {
   claim @keeps_earnings_of(old self) and @keeps_watchers_of(old self)
@@ -55,7 +61,7 @@ fn Game.advance(edit self, now: MonotonicTime) {
 
   claim terminates
 
-  while @step is not :lobby and @awaited().is_empty() {
+  while @is_step_over() {
     invariant identical(self, old self)
       or (old @step is not :lobby
         and not (old self).awaits_someone()

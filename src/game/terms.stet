@@ -123,6 +123,21 @@ spec fn Game.is_settled(self) -> Bool {
   if @step is :lobby { @timer is none } else { @awaits_someone() and @timer is not none }
 }
 
+// The most steps that this game can still take, counting the one that it's in. It falls at every
+// new step, so claims use it to tell one step from another, and to show that a game ends.
+spec fn Game.steps_left(self) -> Int {
+  steps_per_scene = 4  // the pause before it, the teaching, the writing and the vote
+  later_scenes = max(@program.size - @scene_number, 0)
+  match @step {
+    :lobby => 0
+    :teaching => steps_per_scene * later_scenes + 3
+    :writing(_) => steps_per_scene * later_scenes + 2
+    :voting(_) => steps_per_scene * later_scenes + 1
+    // A scene always follows a pause, but no claim on Game says so.
+    :between_scenes => steps_per_scene * max(later_scenes, 1)
+  }
+}
+
 spec fn Game.deadline(self) -> MonotonicTime? {
   if @timer is some(timer) { timer.deadline } else { none }
 }

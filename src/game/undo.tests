@@ -174,7 +174,7 @@ test "taking a line back doesn't put off the deadline" {
   var game = ready_to_teach()
   _ = game.type_in("Ann", "a b c d\ne f g h\ni j k l")
   expect game.tick_at(start + 40s).map(message => message.to) == ["Bob"]
-  game.act("Ann", :undo, start + 50s)
+  _ = game.act("Ann", :undo, start + 50s)
   _ = game.take_messages()
   expect game.tick_at(start + 59s).is_empty()
   expect words_in(seen_by("Ann", game.tick_at(start + 60s))) == "a b c d e f g h"
