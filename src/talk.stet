@@ -1,8 +1,7 @@
 // Handles one connection: it seats the player, and then passes lines between them and their table.
-// It pauses if the player is flooding the table, which floods.stet explains.
+// floods.stet says when it pauses, and outages.stet how long it waits for a lost network.
 import net
 import shared_state
-import sockets { Sockets }
 import tasks
 import unicode
 import server/listener { Connection }
@@ -10,6 +9,7 @@ import ./commands { parse_command }
 import ./floods { Throttle }
 import ./game { max_players }
 import ./names { name_key, parse_name }
+import ./outages
 import ./screens
 import ./theater { Guest, Shared }
 
@@ -31,7 +31,7 @@ fn leave(guest: Guest) {
 
 pub fn handle_connection(edit connection: Connection) {
   socket = connection.socket
-  tasks.cancel_when(() => converse(edit connection), () => watch_for_outages(socket))
+  tasks.cancel_when(() => converse(edit connection), () => outages.watch(socket))
 }
 
 fn converse(edit connection: Connection) {
@@ -53,30 +53,6 @@ fn converse(edit connection: Connection) {
 }
 
 fn is_quit(typed: Str) -> Bool { unicode.trim(typed).lower_ascii() == "/quit" }
-
-// A player whose network vanishes keeps their name, and is waited for, until the connection ends.
-// That has to take over 45 seconds, and under two minutes. The system ends it once a probe or text
-// has gone unacknowledged for `user_timeout`, and at worst waits for one and then the other. A
-// socket that lacks these options keeps its system's own limits. If you change this, run
-// slow/outages.py.
-fn watch_for_outages(socket: net.Conn) {
-  // The limit counts from the last probe that was answered, and not from the start of the outage.
-  // So probe often, and go on until the limit.
-  _ = Sockets.set_option(socket, :keepalive_idle, :time(5s))
-  _ = Sockets.set_option(socket, :keepalive_interval, :time(1s))
-  _ = Sockets.set_option(socket, :keepalive_probes, :number(50))
-
-  // Text is resent at intervals that double, so its last try could come as early as half the limit.
-  // But Linux also sets its timer for the limit itself, and tries again if that has since been
-  // raised.
-  var acknowledged_at = Clock.monotonic()
-  loop {
-    if Net.unacked_bytes(socket) == 0 { acknowledged_at = Clock.monotonic() }
-    limit = if Clock.monotonic() - acknowledged_at < 48s { 54s } else { 60s }
-    _ = Sockets.set_option(socket, :user_timeout, :time(limit))
-    if tasks.sleep(2s) is not :woke { return }
-  }
-}
 
 // This and `ask_name` return none if the player quits.
 fn take_seat(edit connection: Connection) -> Presence? {
