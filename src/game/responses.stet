@@ -132,13 +132,6 @@ fn Game.respond(edit self, name: Str, command: Command) {
   }
 }
 
-// Only claims use this, since they can't call a method that edits.
-fn Game.after_response(self, name: Str, command: Command) -> Game {
-  var game = copy self
-  game.respond(name, command)
-  game
-}
-
 // A player whom nobody is waiting for is told where things stand.
 fn Game.pass(edit self, name: Str) {
   if @step is not :lobby and @seat(name).is_awaited() { @finish(name) } else { @prompt(name) }
