@@ -2,6 +2,8 @@
 part of game
 
 fn Game.deal_scraps(edit self) {
+  proved require @step is :teaching
+
   lessons = @parrot.lessons
   listeners = @present()
   @overheard.edit_value(
