@@ -77,13 +77,13 @@ pub type Game {
   claim @seats.all_distinct(seat => seat.name)
 
   // Only `join` makes a watcher, who goes on watching just until the scene ends.
-  claim @step is :writing(_) | :voting(_) or @has_no_watchers()
+  claim @step.is_writing_or_voting() or @has_no_watchers()
   claim every pub method except [join] { @keeps_watchers_of(old self) }
 
   // Once the writing has begun, nobody comes into play until the scene ends. So whoever writes or
   // votes has sat in that one seat since the teaching.
   claim every pub method {
-    if (old self).is_contest_on() and @is_contest_on() {
+    if (old @step).is_writing_or_voting() and @step.is_writing_or_voting() {
       every name: Text {
         if @is_playing(name) { (old self).is_playing(name) }
       }
@@ -92,7 +92,7 @@ pub type Game {
 
   // Nobody can change the entry or the vote of a player who has left, even from their seat.
   claim every pub method {
-    if (old self).is_contest_on() and @is_contest_on() {
+    if (old @step).is_writing_or_voting() and @step.is_writing_or_voting() {
       every name: Text {
         (old self).is_playing(name)
           or (@entry_of(name) == (old self).entry_of(name)

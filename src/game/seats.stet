@@ -39,13 +39,14 @@ pub fn Game.join(edit self, typed_name: Str) -> Text fails SeatRefusal {
   claim every at, seat in @seats {
     if (old @seats).get(at) is some(was) {
       if succeeds and result == was.name {
-        role = if @is_contest_on() { Role.watcher_in_held_seat } else { Role.player }
+        role = if @step.is_writing_or_voting() { Role.watcher_in_held_seat } else { Role.player }
         seat == Seat { ..was, is_here: true, role }
       } else {
         seat == was
       }
     } else {
-      seat.score == 0 and seat.role == if @is_contest_on() { :watcher_in_new_seat } else { :player }
+      seat.score == 0
+        and seat.role == if @step.is_writing_or_voting() { :watcher_in_new_seat } else { :player }
     }
   }
 
@@ -95,7 +96,7 @@ fn Game.add_seat(edit self, name: Str) -> Size fails SeatRefusal {
 }
 
 pub fn Game.leave(edit self, name: Str, now: MonotonicTime) {
-  claim if @is_contest_on() { not @is_playing(name) }
+  claim if @step.is_writing_or_voting() { not @is_playing(name) }
   claim if (old self).is_settled() and old @step is not :lobby {
     if (old self).awaits_someone_but(name) {
       @stays_at(old self)
@@ -122,7 +123,7 @@ fn Game.awaited(self) -> List<Text> {
 
 fn Game.finish(edit self, name: Str) {
   claim @seats == finished(old @seats, name)
-  claim @messages == old @messages + if @seats != old @seats { @done_notices(name) } else { [] }
+  claim @messages == old @messages + if @seats != old @seats { @waiting_notices(name) } else { [] }
   claim identical(self, Game { ..old self, seats: @seats, messages: @messages })
   claim @keeps_command_private(old self, name)
 
@@ -135,7 +136,7 @@ fn Game.finish(edit self, name: Str) {
 fn Game.resume(edit self, name: Str) {
   proved require @is_playing(name)
   claim @seats == resumed(old @seats, name)
-  claim @messages == old @messages + if @seats != old @seats { @done_notices(name) } else { [] }
+  claim @messages == old @messages + if @seats != old @seats { @waiting_notices(name) } else { [] }
   claim identical(self, Game { ..old self, seats: @seats, messages: @messages })
 
   if not @seat(name).is_done { return }

@@ -20,7 +20,7 @@ pub fn others_commands_keep_secrets(
   a.respond(name, first)
   b.respond(name, second)
   if a.seats != b.seats { return proof_only(true) }
-  prove a.done_notices(name) == b.done_notices(name)
+  prove a.waiting_notices(name) == b.waiting_notices(name)
   proof_only(a.looks_like(b, viewer))
 }
 
@@ -40,7 +40,7 @@ pub fn own_lessons_keep_secrets(
   b.respond(viewer, :say(typed))
   prove a.taught_by(viewer) == b.taught_by(viewer)
   prove a.seats == b.seats
-  prove a.done_notices(viewer) == b.done_notices(viewer)
+  prove a.waiting_notices(viewer) == b.waiting_notices(viewer)
   prove a.messages == b.messages
   proof_only(a.looks_like(b, viewer))
 }
@@ -64,7 +64,7 @@ pub fn own_entries_keep_secrets(
   a.respond(viewer, :say(typed))
   b.respond(viewer, :say(typed))
   prove a.seats == b.seats
-  prove a.done_notices(viewer) == b.done_notices(viewer)
+  prove a.waiting_notices(viewer) == b.waiting_notices(viewer)
   proof_only(a.looks_like(b, viewer))
 }
 
@@ -82,7 +82,7 @@ pub fn own_votes_keep_secrets(
   a.respond(viewer, :say(typed))
   b.respond(viewer, :say(typed))
   prove a.seats == b.seats
-  prove a.done_notices(viewer) == b.done_notices(viewer)
+  prove a.waiting_notices(viewer) == b.waiting_notices(viewer)
   proof_only(a.looks_like(b, viewer))
 }
 
@@ -95,7 +95,7 @@ pub fn own_undoing_keeps_secrets(edit a: Game, edit b: Game, viewer: Text) -> Pr
   a.respond(viewer, :undo)
   b.respond(viewer, :undo)
   prove a.seats == b.seats
-  prove a.done_notices(viewer) == b.done_notices(viewer)
+  prove a.waiting_notices(viewer) == b.waiting_notices(viewer)
   prove a.messages == b.messages
   proof_only(a.looks_like(b, viewer))
 }
@@ -117,7 +117,7 @@ pub fn own_commands_keep_secrets(
   a.respond(viewer, command)
   b.respond(viewer, command)
   prove a.seats == b.seats
-  prove a.done_notices(viewer) == b.done_notices(viewer)
+  prove a.waiting_notices(viewer) == b.waiting_notices(viewer)
   prove a.sent_to(viewer) == b.sent_to(viewer) by { cases command }
   proof_only(a.looks_like(b, viewer))
 }
@@ -139,9 +139,9 @@ pub fn joining_keeps_secrets(
   prove a.seats == b.seats
   prove if first is :refused(_) { a.messages == b.messages }
 
-  // Whoever sits down during a contest only watches, so their prompt has none of the seat's
-  // secrets.
-  prove if first is :seated(who) and a.is_contest_on() { not a.is_playing(who) }
+  // Whoever sits down during the writing or the vote only watches, so their prompt has none of the
+  // seat's secrets.
+  prove if first is :seated(who) and a.step.is_writing_or_voting() { not a.is_playing(who) }
   prove if first is :seated(who) and who == viewer { a.request(who) == b.request(who) }
   prove if first is :seated(who) and who == viewer { a.messages == b.messages }
   prove a.sent_to(viewer) == b.sent_to(viewer)

@@ -42,11 +42,11 @@ fn Game.is_step_over(self) -> Bool {
 // Ends each step that has nobody left to wait for, and starts the clock on a new one.
 fn Game.advance(edit self, now: MonotonicTime) {
   claim @keeps_earnings_of(old self) and @keeps_watchers_of(old self)
-  claim @keeps_contest_of(old self) and @keeps_scraps_of(old self)
+  claim @keeps_players_and_choices_of(old self) and @keeps_scraps_of(old self)
   claim @keeps_scene_start_of(old self)
   claim @step is :lobby or @parrot.lessons == old @parrot.lessons
   claim @step is :lobby or every line in (old self).staged() { @staged().has(line) }
-  claim if @step is :writing(_) | :voting(_) { old @step is not :between_scenes }
+  claim if @step.is_writing_or_voting() { old @step is not :between_scenes }
   claim if old @step is not :lobby or old @timer is none { @is_settled() }
   claim if old @step is :lobby or (old self).awaits_someone() {
     identical(self, Game { ..old self, timer: @timer })
@@ -67,10 +67,10 @@ fn Game.advance(edit self, now: MonotonicTime) {
         and not (old self).awaits_someone()
         and @steps_left() < (old self).steps_left()
         and @timer is none)
-    invariant @keeps_contest_of(old self) and @keeps_scraps_of(old self)
+    invariant @keeps_players_and_choices_of(old self) and @keeps_scraps_of(old self)
     invariant @keeps_scene_start_of(old self)
     invariant if @step is :teaching { identical(self, old self) or @awaits_someone() }
-    invariant if @step is :writing(_) | :voting(_) { old @step is not :between_scenes }
+    invariant if @step.is_writing_or_voting() { old @step is not :between_scenes }
     decreases @steps_left()
 
     @end_step()
@@ -81,7 +81,7 @@ fn Game.advance(edit self, now: MonotonicTime) {
 
 fn Game.end_step(edit self) {
   claim @keeps_earnings_of(old self) and @keeps_watchers_of(old self)
-  claim @keeps_contest_of(old self) and @keeps_scraps_of(old self)
+  claim @keeps_players_and_choices_of(old self) and @keeps_scraps_of(old self)
   claim @keeps_scene_start_of(old self)
   claim if @step is :teaching { @awaits_someone() }
   claim if @step is :writing(_) { old @step is :teaching }
@@ -110,7 +110,7 @@ fn Game.begin(edit self, take step: Step) {
   proved require if step is :writing(entries) { entries.suit(@parrot) }
   proved require if step is :voting(ballot) { ballot.suits(@parrot) }
   proved require if step is :lobby { @step is :lobby }
-  proved require step is :writing(_) | :voting(_) or @has_no_watchers()
+  proved require step.is_writing_or_voting() or @has_no_watchers()
   claim identical(self, Game { ..old self, step, timer: none, seats: @seats, messages: @messages })
   claim @seats == (old @seats).map(seat => Seat { ..seat, is_done: false })
 
@@ -141,7 +141,7 @@ fn Game.open_scene(edit self) {
 
 fn Game.open_writing(edit self) {
   proved require @step is :teaching
-  claim if @is_contest_on() { @has_dealt_after(old @overheard) }
+  claim if @step.is_writing_or_voting() { @has_dealt_after(old @overheard) }
 
   if @parrot.lessons.size == @first_lesson { return @close_scene(screens.nobody_taught) }
 

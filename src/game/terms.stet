@@ -19,7 +19,7 @@ spec fn Game.has_no_watchers(self) -> Bool {
 }
 
 spec fn Game.keeps_watchers_of(self, before: Game) -> Bool {
-  if @step is :writing(_) | :voting(_) {
+  if @step.is_writing_or_voting() {
     @seats.size == before.seats.size
       and every at, seat in @seats { seat.role == before.seats[at].role }
   }
@@ -66,7 +66,7 @@ spec fn Game.steps_left(self) -> Int {
   }
 }
 
-spec fn Game.is_contest_on(self) -> Bool { @step is :writing(_) | :voting(_) }
+spec fn Step.is_writing_or_voting(self) -> Bool { self is :writing(_) | :voting(_) }
 
 spec fn Game.deadline(self) -> MonotonicTime? {
   if @timer is some(timer) { timer.deadline } else { none }
@@ -97,15 +97,14 @@ fn Game.after_response(self, name: Str, command: Command) -> Game {
 
 // ## Lessons
 
-spec fn Game.taught_by(self, name: Str) -> Int {
-  if @first_lesson > @parrot.lessons.size { return -1 }
-  @lessons_by(name).size
-}
+spec fn Game.taught_by(self, name: Str) -> Int { @lessons_by(name).size }
 
+// A player's lessons in this scene.
 spec fn Game.lessons_by(self, name: Str) -> [Lesson] {
   taught_since(@parrot.lessons, @first_lesson, name)
 }
 
+// `first` can be past the end after a game, when the parrot has forgotten its lessons.
 spec fn taught_since(lessons: [Lesson], first: Size, name: Str) -> [Lesson] {
   opaque
   if first > lessons.size { return [] }
@@ -192,9 +191,10 @@ spec fn Game.keeps_scraps_of(self, before: Game) -> Bool {
   if @step is :lobby { return true }
   if before.step is :teaching and @steps_left() < before.steps_left() {
     (every pair in before.overheard.spent { @overheard.spent.has(pair) })
-      and if @is_contest_on() { @has_dealt_after(before.overheard) }
+      and if @step.is_writing_or_voting() { @has_dealt_after(before.overheard) }
   } else {
-    identical(@overheard, before.overheard) and if @is_contest_on() { before.is_contest_on() }
+    identical(@overheard, before.overheard)
+      and if @step.is_writing_or_voting() { before.step.is_writing_or_voting() }
   }
 }
 
@@ -225,8 +225,8 @@ spec fn Game.vote_of(self, name: Str) -> Line? {
 }
 
 // Until the scene ends, the same people are playing, with the same entries and votes.
-spec fn Game.keeps_contest_of(self, before: Game) -> Bool {
-  if @is_contest_on() {
+spec fn Game.keeps_players_and_choices_of(self, before: Game) -> Bool {
+  if @step.is_writing_or_voting() {
     every name: Text {
       @is_playing(name) == before.is_playing(name)
         and @entry_of(name) == before.entry_of(name)
@@ -273,11 +273,12 @@ spec fn Game.sent_to(self, viewer: Text) -> [Message] {
 
 // The player gets this reply, and the table hears if they're now done, or no longer are.
 spec fn Game.answers(self, before: Game, name: Str, reply: Text) -> Bool {
-  notices = if @seats != before.seats { @done_notices(name) } else { [] }
+  notices = if @seats != before.seats { @waiting_notices(name) } else { [] }
   @messages == before.messages + [Message { to: name, text: reply }] + notices
 }
 
-spec fn Game.done_notices(self, name: Str) -> [Message] {
+// What the table is told when a player has become done, or is teaching again.
+spec fn Game.waiting_notices(self, name: Str) -> [Message] {
   opaque
   if not @awaits_someone() { return [] }
   text = if @seats.any(seat => seat.name == name and seat.is_done) {
@@ -291,7 +292,7 @@ spec fn Game.done_notices(self, name: Str) -> [Message] {
 
 // All that the others hear of a command is that its player is done, or no longer is.
 spec fn Game.keeps_command_private(self, before: Game, name: Str) -> Bool {
-  notices = if @seats != before.seats { @done_notices(name) } else { [] }
+  notices = if @seats != before.seats { @waiting_notices(name) } else { [] }
   identical(self, Game {
     ..before,
     seats: @seats,
