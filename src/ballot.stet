@@ -18,7 +18,7 @@ pub spec fn Entries.suit(self, parrot: Parrot) -> Bool {
 
 // A second entry replaces the author's first.
 pub fn Entries.submit(edit self, parrot: Parrot, author: Str, line: Line) fails Objection {
-  claim succeeds == (3 <= line.size <= 12 and parrot.knows_every_word(line) and parrot.is_new(line))
+  claim succeeds == parrot.accepts(line)
   claim if succeeds { @by_author.get(author) == line } else { identical(self, old self) }
   claim every other: Text {
     if other != author { @by_author.get(other) == (old @by_author).get(other) }
@@ -76,14 +76,8 @@ pub fn Ballot.draw_up(
   claim if result is some(ballot) {
     every line in ballot.lines {
       if ballot.is_parrots(line) {
-        every_pair_was_typed(parrot.lessons, line) and parrot.is_new(line)
+        every_pair_was_typed(parrot.lessons, line) and parrot.accepts(line)
       }
-    }
-  }
-
-  claim if result is some(ballot) {
-    every line in ballot.lines {
-      if ballot.is_parrots(line) { 3 <= line.size <= 12 and parrot.knows_every_word(line) }
     }
   }
 
@@ -170,7 +164,7 @@ pub spec fn Ballot.allows_vote(self, voter: Str, number: Int) -> Bool {
 
 // Lines are numbered from 1. A second vote replaces the voter's first.
 pub fn Ballot.vote(edit self, voter: Str, number: Int) fails VoteRefusal {
-  claim succeeds == (1 <= number <= @lines.size and @entries.get(voter) != @lines[number - 1])
+  claim succeeds == @allows_vote(voter, number)
   claim if succeeds { @votes.get(voter) == @lines[number - 1] } else { identical(self, old self) }
   claim every other: Text {
     if other != voter { @votes.get(other) == (old @votes).get(other) }

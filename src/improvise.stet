@@ -15,8 +15,7 @@ pub fn improvise(
   edit rng: Rng,
 ) -> List<Line> {
   claim every line in result { every_pair_was_typed(parrot.lessons, line) }
-  claim every line in result { parrot.is_new(line) and not entries.has(line) }
-  claim every line in result { 3 <= line.size <= 12 and parrot.knows_every_word(line) }
+  claim every line in result { parrot.accepts(line) and not entries.has(line) }
   claim every line in result { result.count(other => other == line) == 1 }
 
   attempts = (walks(parrot.lessons, prompts, edit rng) + pieces(parrot.lessons, prompts)).filter(

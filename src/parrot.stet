@@ -87,7 +87,7 @@ pub spec fn Parrot.accepts(self, line: Line) -> Bool {
 
 // Returns why a line can't go on a ballot. The parrot's lines and the players' take the same test.
 pub fn Parrot.objection(self, line: Line) -> Objection? {
-  claim (result is none) == (3 <= line.size <= 12 and @knows_every_word(line) and @is_new(line))
+  claim (result is none) == @accepts(line)
 
   if not (min_line_words <= line.size <= max_line_words) { return :wrong_length(min_line_words) }
   unknown = line.filter(word => not @lessons.any(lesson => lesson.line.has(word)))
@@ -98,10 +98,11 @@ pub fn Parrot.objection(self, line: Line) -> Objection? {
 }
 
 // All that a refusal adds to the word list is whether the line has a whole lesson inside it.
-pub fn objections_hide_lessons(a: Parrot, b: Parrot, line: Line) -> Bool {
+// Nothing calls this. It's only here to be proved.
+pub fn objections_hide_lessons(a: Parrot, b: Parrot, line: Line) -> ProofOnly<Bool> {
   claim result
 
-  if a.vocabulary() != b.vocabulary() or a.performed != b.performed { return true }
+  if a.vocabulary() != b.vocabulary() or a.performed != b.performed { return proof_only(true) }
 
   proof filter_same(
     line,
@@ -109,7 +110,9 @@ pub fn objections_hide_lessons(a: Parrot, b: Parrot, line: Line) -> Bool {
     word => not b.lessons.any(lesson => lesson.line.has(word)),
   )
   (first, second) = (a.objection(line), b.objection(line))
-  first == second or first is some(:repeats_a_lesson) or second is some(:repeats_a_lesson)
+  proof_only(
+    first == second or first is some(:repeats_a_lesson) or second is some(:repeats_a_lesson)
+  )
 }
 
 // A run of words, and the lesson that it came from.
@@ -140,12 +143,6 @@ pub spec fn credits_first_teacher(lessons: [Lesson], phrase: Phrase) -> Bool {
 pub fn Parrot.trace(self, line: Line) -> List<Phrase>? {
   claim (result is not none) == every_pair_was_typed(@lessons, line)
   claim if result is some(phrases) { spell_out(phrases, line) }
-  claim if result is some(phrases) {
-    every phrase in phrases {
-      @lessons.has(phrase.lesson) and has_run(phrase.lesson.line, phrase.words)
-    }
-  }
-
   claim if result is some(phrases) {
     every phrase in phrases { credits_first_teacher(@lessons, phrase) }
   }
