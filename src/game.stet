@@ -13,7 +13,7 @@ part game/secrets      // the proofs that secrets are kept
 import random { Rng }
 import ./ballot { Ballot, Entries }
 import ./commands { Command }
-import ./names { name_key }
+import ./names { fold_name }
 import ./parrot { Lesson, Parrot }
 import ./scenes { Scene }
 import ./scraps { Overheard, Scrap, ScrapCount }

@@ -1,5 +1,6 @@
 // The names of players and of tables.
 import unicode
+import ./characters { is_mark, is_word_character }
 
 pub const max_name_length = 20
 const dot_above: Char = '\u{307}'
@@ -13,26 +14,18 @@ pub fn parse_name(typed: Str) -> Text? {
   if characters.all(c => is_word_character(c)) { name } else { none }
 }
 
-// Two names are the same just if they have the same key. Turkish pairs I with ı and İ with i, where
-// other languages pair I with i, so all four are one letter.
-pub fn name_key(name: Str) -> Text {
-  var key = "", is_on_i = false
+// Two names are the same just if they fold to the same text. `unicode.name_key` alone isn't enough.
+// Turkish pairs I with ı and İ with i, where other languages pair I with i, so here all four are
+// one letter.
+pub fn fold_name(name: Str) -> Text {
+  var folded = "", is_on_i = false
   for c in unicode.nfd(unicode.name_key(name)).replace("ı", "i").chars {
     if not is_mark(c) { is_on_i = c == 'i' }
-    if not (is_on_i and c == dot_above) { key.push_char(c) }
+    if not (is_on_i and c == dot_above) { folded.push_char(c) }
   }
 
-  key
+  folded
 }
-
-// A visible letter or digit in any script, or an accent on one.
-pub fn is_word_character(c: Char) -> Bool {
-  if unicode.is_default_ignorable(c) { return false }
-  unicode.is_letter(c) or unicode.is_digit(c) or is_mark(c)
-}
-
-// An accent, or any other sign that's drawn on the character before it.
-pub fn is_mark(c: Char) -> Bool { unicode.category(c).label.starts_with("M") }
 
 expect parse_name("  Zoë2 ") == "Zoë2"
 expect parse_name("हिन्दी") == "हिन्दी"
@@ -45,7 +38,7 @@ expect parse_name(each("O'Neil", "O’Neil", "O‘Neil", "O´Neil", "O`Neil", "O
 expect parse_name(each("", "2", "/help", "THE PARROT", "a\u{1b}c", "a\u{3164}", "a".repeat(21)))
   is none
 
-expect name_key(each("I", "İ", "ı", "i", "i\u{307}")) == "i"
+expect fold_name(each("I", "İ", "ı", "i", "i\u{307}")) == "i"
 
 // Any other accent still counts, as does a dot on another letter.
-expect name_key(each("íz", "iż", "ız\u{307}")) != name_key("iz")
+expect fold_name(each("íz", "iż", "ız\u{307}")) != fold_name("iz")

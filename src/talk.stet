@@ -8,7 +8,7 @@ import server/listener { Connection }
 import ./commands { parse_command }
 import ./floods { Throttle }
 import ./game { max_players }
-import ./names { name_key, parse_name }
+import ./names { fold_name, parse_name }
 import ./outages
 import ./screens
 import ./theater { Guest, Shared }
@@ -58,7 +58,7 @@ fn is_quit(typed: Str) -> Bool { unicode.trim(typed).lower_ascii() == "/quit" }
 fn take_seat(edit connection: Connection) -> Presence? {
   loop {
     name = try ask_name(edit connection, screens.name_question)
-    table_name = name_key(try ask_name(edit connection, screens.table_question))
+    table_name = fold_name(try ask_name(edit connection, screens.table_question))
     (guest, traffic) = shared_state.change(
       Shared,
       (theater, tx) => theater.join(edit tx, table_name, name),

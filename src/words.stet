@@ -1,7 +1,7 @@
 // Turns what a player typed into words. This is the only source of a Word, and the parrot and the
 // players both speak in Words, so neither can use a capital or a comma that the other can't.
 import unicode
-import ./names { is_mark, is_word_character }
+import ./characters { is_mark, is_word_character }
 
 // Lower-case letters and digits, with perhaps an apostrophe between two of them.
 pub type Word { pub readonly text: Text }

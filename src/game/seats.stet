@@ -56,7 +56,7 @@ pub fn Game.join(edit self, typed_name: Str) -> Text fails SeatRefusal {
 
   // Nobody gets a seat that has another name on it, or that someone is sitting in.
   claim if succeeds {
-    name_key(result) == name_key(typed_name)
+    fold_name(result) == fold_name(typed_name)
       and every was in old @seats { not (was.name == result and was.is_here) }
   }
 
@@ -68,8 +68,8 @@ pub fn Game.join(edit self, typed_name: Str) -> Text fails SeatRefusal {
       old @seats.size < 10
     }
 
-  key = name_key(typed_name)
-  held_at = @seats.find_where(seat => name_key(seat.name) == key)
+  key = fold_name(typed_name)
+  held_at = @seats.find_where(seat => fold_name(seat.name) == key)
   at = held_at else @add_seat(typed_name)
   if @seats[at].is_here { fail SeatRefusal.name_taken }
   name = @seats[at].name

@@ -7,7 +7,7 @@ part of game
 spec fn Game.names(self) -> [Text] { @seats.map(seat => seat.name) }
 
 spec fn Game.seat_named(self, typed: Str) -> Seat? {
-  @seats.first_where(seat => name_key(seat.name) == name_key(typed))
+  @seats.first_where(seat => fold_name(seat.name) == fold_name(typed))
 }
 
 spec fn Game.is_playing(self, name: Str) -> Bool {
