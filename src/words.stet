@@ -10,31 +10,51 @@ pub Word is Ordered
 
 pub type Line = List<Word>
 
-// What some keyboards type in place of '. The last is U+02BC, which Unicode counts as a letter.
-const other_apostrophes: List<Text> = ["’", "‘", "´", "`", "＇", "ʼ"]
-
-// Anything that can't be part of a word, such as a hyphen or an emoji, separates words.
+// The order matters. Invisible characters go first, or one would split a word, or keep an accent
+// from joining its letter. Composing comes next, since it turns Unicode's second codes for ´ and `
+// into the ones that we list. Apostrophes are then made plain, or the split would take most of them
+// for punctuation.
 pub fn parse_line(typed: Str) -> Line {
+  split_into_words(with_plain_apostrophes(unicode.nfc(without_invisibles(typed))))
+}
+
+fn without_invisibles(text: Str) -> Text {
   var visible = ""
-  for c in typed.chars {
+  for c in text.chars {
     if not unicode.is_default_ignorable(c) { visible.push_char(c) }
   }
 
-  var composed = unicode.nfc(visible)
-  for mark in other_apostrophes { composed = composed.replace(mark, "'") }
+  visible
+}
 
+// What some keyboards type in place of '. The last is U+02BC, which Unicode counts as a letter.
+const other_apostrophes: List<Text> = ["’", "‘", "´", "`", "＇", "ʼ"]
+
+fn with_plain_apostrophes(take text: Text) -> Text {
+  for mark in other_apostrophes { text = text.replace(mark, "'") }
+  text
+}
+
+// Anything that can't be part of a word, such as a hyphen or an emoji, separates words. So do two
+// apostrophes in a row, which some people type for a double quote, and which no word has inside it.
+fn split_into_words(text: Str) -> Line {
   var line = List<Word>()
-  for run in unicode.split_where(composed, c => c != '\'' and not is_word_character(c)) {
+  for run in unicode.split_where(text, c => c != '\'' and not is_word_character(c)) {
     for piece in run.split_text("''") {
-      // A word can't begin with an accent, which would be drawn on the space before it.
-      (_, rest) =
-        unicode.split_prefix_where(piece, c => not unicode.is_letter(c) and not unicode.is_digit(c))
-      text = rest.trim_chars("'")
-      if text != "" { line.push(lower_case_word(text)) }
+      word = trim_to_word(piece)
+      if word != "" { line.push(lower_case_word(word)) }
     }
   }
 
   line
+}
+
+// An apostrophe at either end is a quotation mark. Nor can a word begin with an accent, which would
+// be drawn on the space before it.
+fn trim_to_word(piece: Str) -> Str {
+  (_, rest) =
+    unicode.split_prefix_where(piece, c => not unicode.is_letter(c) and not unicode.is_digit(c))
+  rest.trim_chars("'")
 }
 
 // This has to be given one word at a time, since `lower` looks past punctuation to tell whether a Σ
