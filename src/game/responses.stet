@@ -58,7 +58,21 @@ pub fn Game.act(edit self, name: Str, command: Command, now: MonotonicTime) -> P
   @respond(name, command)
   prove if old @step is :lobby and @step is not :lobby { @awaits_someone() }
   is_new_step = if was_in_lobby { @step is not :lobby } else { @is_step_over() }
+  prove if was_in_lobby {
+    is_new_step == (@steps_left() != 0)
+  } else {
+    @steps_left() == (old self).steps_left()
+  }
+
+  spec responded = self
   @advance(now)
+  prove if responded.step is :lobby or responded.awaits_someone() {
+    @steps_left() == responded.steps_left()
+  } else {
+    @steps_left() < responded.steps_left()
+  }
+
+  prove is_new_step == (@steps_left() != (old self).steps_left())
   if is_new_step { :new_step } else { :same_step }
 }
 

@@ -42,6 +42,7 @@ pub fn own_lessons_keep_secrets(
   prove a.seats == b.seats
   prove a.waiting_notices(viewer) == b.waiting_notices(viewer)
   prove a.messages == b.messages
+  prove a.shares_own_lessons_with(b, viewer)
   proof_only(a.looks_like(b, viewer))
 }
 
