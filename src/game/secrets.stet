@@ -35,7 +35,6 @@ pub fn own_lessons_keep_secrets(
   claim result
 
   if not a.shows_words_of(b) { return proof_only(true) }
-  prove a.is_playing(viewer) == b.is_playing(viewer)
   a.respond(viewer, :say(typed))
   b.respond(viewer, :say(typed))
   prove a.taught_by(viewer) == b.taught_by(viewer)
@@ -82,7 +81,6 @@ pub fn own_votes_keep_secrets(
   if not a.shows_words_of(b) { return proof_only(true) }
   a.respond(viewer, :say(typed))
   b.respond(viewer, :say(typed))
-  prove a.seats == b.seats
   prove a.waiting_notices(viewer) == b.waiting_notices(viewer)
   proof_only(a.looks_like(b, viewer))
 }
@@ -92,7 +90,6 @@ pub fn own_undoing_keeps_secrets(edit a: Game, edit b: Game, viewer: Text) -> Pr
   claim result
 
   prove a.is_playing(viewer) == b.is_playing(viewer)
-  prove a.undo_reply(viewer) == b.undo_reply(viewer)
   a.respond(viewer, :undo)
   b.respond(viewer, :undo)
   prove a.seats == b.seats

@@ -127,9 +127,6 @@ proof fn forgetting_drops_one(before: [Lesson], after: [Lesson], first: Size, at
     == taught_since(after, first, name) + if name == before[at].teacher { [before[at]] } else { [] }
 
   filter_join(before[first..at], before[at + 1..], lesson => lesson.teacher == name)
-  if name == before[at].teacher {
-    filter_none(before[at + 1..], lesson => lesson.teacher == name)
-  }
 }
 
 // A teaching begins with none of its own lessons, and nothing else moves where they start.
