@@ -27,6 +27,12 @@ fn receive(connection: Str) -> Text { send(connection, "") }
 // Each player's connection has their name.
 fn sit(name: Str, table_name: Str = "globe") -> Text { send(name, "{name}\n{table_name}\n") }
 
+// Returns what a player types to vote for a line.
+fn vote_on(ballot: Str, line: Str) -> Text {
+  row = ballot.lines().first_where(row => row.contains(". {line}")) else panic("it isn't there")
+  "{row.cut('.').0.trim()}\n"
+}
+
 // ## Options
 
 test "a --scenes or a --time that's out of range is refused" with scenarios {
@@ -222,12 +228,6 @@ test "a dropped connection keeps its seat, until the table's last player goes" w
   })
 }
 
-// Returns what a player types to vote for a line.
-fn vote_on(ballot: Str, line: Str) -> Text {
-  row = ballot.lines().first_where(row => row.contains(". {line}")) else panic("it isn't there")
-  "{row.cut('.').0.trim()}\n"
-}
-
 test "whoever takes a seat during the vote can't see its entry or change its vote" with scenarios {
   with_server(() => {
     for name in ["Ann", "Bob", "Cy"] { _ = sit(name) }
@@ -300,6 +300,54 @@ test "a line is garbled just if it has a control code other than a tab" with sce
 }
 
 // ## Playing together
+
+// This allows for what README.md says is drawn at random.
+test "the game for two in README.md runs as shown" with scenarios {
+  with_options("--scenes 1", () => {
+    for name in ["Ann", "Bob"] { _ = sit(name) }
+    _ = receive("Ann")
+    opening = send("Ann", "/start\n").lines().map(row => Text(row))
+    expect opening.size == 5
+    expect opening[..2] == ["Ann raises the curtain! Each step has a limit of 180s.", ""]
+    expect opening[2].starts_with("=== SCENE 1 OF 1: ")
+    expect opening[3]
+      == "TEACH: Type 3 lines for this scene, of 4 to 12 words. Bits may be overheard."
+    expect opening[4].starts_with("It mixes lines best when they share words. Try some of: ")
+
+    expect send("Ann", "My horse is on fire!\n") == "Squawk! \"my horse is on fire\" (1 of 3)\n"
+    _ = send("Bob", "The soup is getting cold.\n")
+    expect send("Ann", "/done\n") == "Ann is done. Waiting for Bob.\n"
+    _ = send("Bob", "/done\n")
+    expect receive("Ann").replace("... is getting cold", "the soup is ...") == """
+
+      The parrot knows these words:
+        cold  fire  getting  horse  is  my  on  soup  the
+      You overhear the parrot muttering:
+        the soup is ...
+      WRITE: Type one new line of 3 to 12 of those words, to pass as the parrot's.
+
+      """
+
+    expect send("Ann", "my soup is cold\n").starts_with(`Your entry is "my soup is cold".`)
+    _ = send("Bob", "the horse is cold\n")
+    ballot = receive("Ann")
+    expect ballot.lines()[2..].map(row => Text(row[5..])).sorted() == [
+      "my horse is getting cold",
+      "my soup is cold   (yours)",
+      "the horse is cold",
+      "the soup is on fire",
+    ]
+
+    expect send("Ann", vote_on(ballot, "the soup is on fire")).starts_with("You voted for")
+    _ = send("Bob", vote_on(ballot, "my soup is cold"))
+    ending = receive("Ann")
+    expect ending.contains("my soup is cold\n     That was Ann, who fooled Bob (+3).\n")
+    expect ending.contains("the horse is cold\n     That was Bob, who fooled nobody.\n")
+    expect ending.contains("the soup is on fire\n     That was THE PARROT, spotted by Ann (+2).\n")
+    expect ending.contains("getting cold\n     That was THE PARROT, spotted by nobody.\n")
+    expect ending.contains("SCORES: Ann 5, Bob 0\n=== CURTAIN: Ann wins, and takes a bow! ===\n")
+  })
+}
 
 test "a player's lines reach nobody else, even a namesake at another table" with scenarios {
   with_server(() => {
