@@ -4,7 +4,7 @@
 1. Every two neighboring words in a parrot line were typed side by side at this table, earlier in this game.
 2. The parrot never repeats a whole line.
 3. My entry can use only words that the parrot knows.
-4. Before the reveal, my lessons, my entry, my vote and which scraps I got are secret, even from whoever takes my seat. The others get only the word list, their own scraps and the ballot, where nothing but its words tells them that an entry is mine.
+4. Apart from the scraps that others overhear, my lessons stay secret until the reveal, and so do my entry, my vote and which scraps I got, even from whoever takes my seat. On the ballot, nothing but its words tells others that an entry is mine.
 5. With one connection at a time, nobody can vote for their own entry, whatever names they give. No player's vote counts twice.
 6. If I leave during the writing or the vote, nobody can change my entry or my vote.
 7. I get points for spotting the parrot and for each player I fool, and for nothing else.
